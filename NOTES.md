@@ -1,0 +1,12 @@
+# Notes
+
+## Open questions
+- **Does a limit on stored results count the items?** The spec doesn't say. Here it doesn't: a stored result is one that the combining function made, so every limit, even 0, can be met.
+- **Does the storage have to be the least possible?** The spec only asks that it's reported exactly. The package searches among evenly spaced dividing points, and an uneven layout may be a little smaller.
+
+## Rules that must always hold
+1. A range's summary is what I'd get by combining its items from left to right, each one once, with no inverse and no identity.
+2. No query makes more combining calls than my limit.
+3. I'm told exactly how many results will be stored, before anything is combined.
+4. If I limit the stored results, no more than that are stored.
+5. The pieces that are listed for a range are the ones that its query uses, and they cover it in order, with no gap and no overlap.
