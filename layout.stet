@@ -1,0 +1,102 @@
+// Says which results are stored for a row of units, and where each one is kept. It knows nothing of
+// the values themselves.
+//
+// A unit is a value that's already there: an item on the lowest level, and a block's total on the
+// levels above. A row of n units has n + 1 points, numbered from 0, and a range runs from one point
+// to a later one.
+
+pub type Layout {
+  pub readonly size: Size,  // This counts units.
+  pub readonly shape: Shape,
+  pub readonly max_pieces: Int,
+  pub readonly stored: Int,
+  pub readonly calls_to_build: Int,
+}
+
+pub type Shape =
+  | bare  // Nothing is stored, so each unit is a piece.
+  | every_range
+  | divided(Level)
+
+// Evenly spaced dividing points, with a block between each two. A range that touches any of them
+// goes to the first, along the blocks' totals to the last, and on to its end.
+//
+// Any other range lies inside the head, the tail or a block. Those have layouts of their own, which
+// leave out the units that are next to a divider:
+//
+//   head . | . block . | . block . | . tail
+pub data Level {
+  head: Frozen<Layout>,
+  block: Frozen<Layout>,
+  tail: Frozen<Layout>,
+  totals: Frozen<Layout>,
+  // Whether the summaries that run outward from each divider are stored. With them, one piece
+  // reaches a divider from any point. Without them, it takes a piece for each unit.
+  has_runs: Bool,
+}
+
+pub fn Layout.bare(size: Size) -> Layout {
+  Layout { size, shape: :bare, max_pieces: size, stored: 0, calls_to_build: 0 }
+}
+
+// Returns none if there are more ranges than an Int can count.
+pub fn Layout.every_range(size: Size) -> Layout? {
+  stored = try Int.of(i128(size) * (size - 1) / 2)
+  Layout { size, shape: :every_range, max_pieces: 1, stored, calls_to_build: stored }
+}
+
+pub fn Layout.divided(take level: Level) -> Layout {
+  Level { head, block, tail, totals, has_runs } = level
+  blocks = level.blocks()
+
+  // A total extends its block's longest run, if there is one.
+  calls_per_total = if has_runs { 1 } else { level.width() - 1 }
+  calls_to_build = level.run_results()
+    + blocks * (calls_per_total + block.calls_to_build)
+    + head.calls_to_build
+    + tail.calls_to_build
+    + totals.calls_to_build
+  Layout {
+    size: level.divider(blocks) + 1 + tail.size,
+    max_pieces: level.max_pieces(),
+    stored: level.upper_offset() + totals.stored,
+    calls_to_build,
+    shape: :divided(level),
+  }
+}
+
+pub fn Level.blocks(self) -> Size { @totals.size }
+
+pub fn Level.width(self) -> Int { @block.size + 2 }
+
+// The point that a divider is at. They're numbered from 0 to the number of blocks.
+pub fn Level.divider(self, index: Int) -> Int { @head.size + 1 + index * @width() }
+
+fn Level.max_pieces(self) -> Int {
+  reach = if @has_runs {
+    2
+  } else {
+    max(@head.size, @block.size) + max(@tail.size, @block.size) + 2
+  }
+
+  max(reach + @totals.max_pieces, max(@block.max_pieces, max(@head.max_pieces, @tail.max_pieces)))
+}
+
+// A level's results are kept in this order: each divider's leftward and rightward runs, the blocks'
+// totals, and then the results of the layouts of the head, each block, the tail and the totals.
+
+fn Level.run_results(self) -> Int {
+  if @has_runs { @head.size + @blocks() * 2 * @block.size + @tail.size } else { 0 }
+}
+
+pub fn Level.totals_offset(self) -> Int { @run_results() }
+
+pub fn Level.head_offset(self) -> Int { @totals_offset() + @blocks() }
+
+pub fn Level.block_offset(self, index: Int) -> Int {
+  @head_offset() + @head.stored + index * @block.stored
+}
+
+pub fn Level.tail_offset(self) -> Int { @block_offset(@blocks()) }
+
+pub fn Level.upper_offset(self) -> Int { @tail_offset() + @tail.stored }
