@@ -89,6 +89,13 @@ fn Level.run_results(self) -> Int {
   if @has_runs { @head.size + @blocks() * 2 * @block.size + @tail.size } else { 0 }
 }
 
+// A run's results are kept from the shortest, of two units, to the longest.
+pub fn Level.leftward_offset(self, divider: Int) -> Int {
+  if divider == 0 { 0 } else { @rightward_offset(divider) - @block.size }
+}
+
+pub fn Level.rightward_offset(self, divider: Int) -> Int { @head.size + divider * 2 * @block.size }
+
 pub fn Level.totals_offset(self) -> Int { @run_results() }
 
 pub fn Level.head_offset(self) -> Int { @totals_offset() + @blocks() }
@@ -100,3 +107,6 @@ pub fn Level.block_offset(self, index: Int) -> Int {
 pub fn Level.tail_offset(self) -> Int { @block_offset(@blocks()) }
 
 pub fn Level.upper_offset(self) -> Int { @tail_offset() + @tail.stored }
+
+// A layout that stores every range keeps a leftward run from each point in turn.
+pub fn every_range_offset(end: Int) -> Int { (end - 1) * (end - 2) / 2 }

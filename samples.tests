@@ -23,3 +23,25 @@ pub fn divided(
     has_runs,
   })
 }
+
+pub type Few = Int where 0 <= it <= 3
+pub type Which = Int where 0 <= it <= 7
+
+// One more level, whose four parts are chosen from the layouts so far.
+pub data Nesting { head: Which, block: Which, tail: Which, totals: Which, has_runs: Bool }
+pub data Sketch { bare: Few, every_range: Few, nestings: List<Nesting> } where nestings.size <= 4
+
+// Makes layouts of every form, including those that no planner would choose. A level that would be
+// too large to try all the ranges of is left out.
+pub fn Sketch.layouts(self) -> List<Layout> {
+  var layouts: List<Layout> = [bare(0), bare(@bare), every_range(@every_range + 1)]
+  for nesting in @nestings {
+    [head, block, tail, totals] = [nesting.head, nesting.block, nesting.tail, nesting.totals].map(
+      which => layouts[which % layouts.size]
+    ) else panic("there are four parts")
+    layout = divided(head, block, tail, totals, nesting.has_runs)
+    if layout.size <= 60 { layouts.push(layout) }
+  }
+
+  layouts
+}

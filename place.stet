@@ -1,0 +1,46 @@
+// One layout serves many rows, such as all the blocks of a level, so a Place says which row is
+// meant. All the values are in one list, with the items first, and a slot is a position in it.
+
+import ./layout { Level }
+
+pub data Place {
+  origin: Int,   // This is the position of the row's first item.
+  scale: Int,    // Each unit covers this many items.
+  units: Int,    // This is the slot of the row's first unit.
+  results: Int,  // This is the slot of the layout's first result.
+}
+
+pub fn Place.of_items(size: Size) -> Place {
+  Place { origin: 0, scale: 1, units: 0, results: size }
+}
+
+// Where one of the row's points is among the items.
+pub fn Place.position(self, point: Int) -> Int { @origin + point * @scale }
+
+pub fn Place.head(self, level: Level) -> Place { @part(0, level.head_offset()) }
+
+pub fn Place.block(self, level: Level, index: Int) -> Place {
+  @part(level.divider(index) + 1, level.block_offset(index))
+}
+
+pub fn Place.tail(self, level: Level) -> Place {
+  @part(level.divider(level.blocks()) + 1, level.tail_offset())
+}
+
+pub fn Place.totals(self, level: Level) -> Place {
+  Place {
+    origin: @position(level.divider(0)),
+    scale: @scale * level.width(),
+    units: @results + level.totals_offset(),
+    results: @results + level.upper_offset(),
+  }
+}
+
+fn Place.part(self, point: Int, offset: Int) -> Place {
+  Place {
+    origin: @position(point),
+    scale: @scale,
+    units: @units + point,
+    results: @results + offset,
+  }
+}
