@@ -12,6 +12,13 @@ pub type Layout {
   pub readonly stored: Int,
   pub readonly calls_to_build: Int,
 }
+  claim @max_pieces >= 0 and @stored >= 0
+  claim match @shape {
+    :bare => @max_pieces == @size and @stored == 0 and @calls_to_build == 0
+    :every_range =>
+      @max_pieces == 1 and @stored == long_ranges(@size) and @calls_to_build == @stored
+    :divided(level) => level.adds_up_to(@size, @max_pieces, @stored, @calls_to_build)
+  }
 
 pub type Shape =
   | bare  // Nothing is stored, so each unit is a piece.
@@ -72,6 +79,16 @@ pub fn Level.width(self) -> Int { @block.size + 2 }
 // The point that a divider is at. They're numbered from 0 to the number of blocks.
 pub fn Level.divider(self, index: Int) -> Int { @head.size + 1 + index * @width() }
 
+// The size of the head or the block that's before a divider.
+pub fn Level.size_before(self, divider: Int) -> Size {
+  if divider == 0 { @head.size } else { @block.size }
+}
+
+// The size of the block or the tail that's after a divider.
+pub fn Level.size_after(self, divider: Int) -> Size {
+  if divider == @blocks() { @tail.size } else { @block.size }
+}
+
 fn Level.max_pieces(self) -> Int {
   reach = if @has_runs {
     2
@@ -110,3 +127,31 @@ pub fn Level.upper_offset(self) -> Int { @tail_offset() + @tail.stored }
 
 // A layout that stores every range keeps a leftward run from each point in turn.
 pub fn every_range_offset(end: Int) -> Int { (end - 1) * (end - 2) / 2 }
+
+// The claims are written in these terms, whose arithmetic can't overflow.
+
+// How many of a row's ranges have two units or more.
+pub spec fn long_ranges(size: Int) -> Int { size * (size - 1) / 2 }
+
+spec fn Level.adds_up_to(self, size: Int, max_pieces: Int, stored: Int, calls: Int) -> Bool {
+  blocks = @totals.size
+  runs = if @has_runs { @head.size + blocks * 2 * @block.size + @tail.size } else { 0 }
+  reach = if @has_runs {
+    2
+  } else {
+    max(@head.size, @block.size) + max(@tail.size, @block.size) + 2
+  }
+
+  calls_per_total = if @has_runs { 1 } else { @block.size + 1 }
+
+  size == @head.size + blocks * (@block.size + 2) + @tail.size + 2
+    and max_pieces >= reach + @totals.max_pieces
+    and max_pieces >= max(@head.max_pieces, max(@block.max_pieces, @tail.max_pieces))
+    and stored == runs + blocks * (1 + @block.stored) + @head.stored + @tail.stored + @totals.stored
+    and calls
+      == runs
+        + blocks * (calls_per_total + @block.calls_to_build)
+        + @head.calls_to_build
+        + @tail.calls_to_build
+        + @totals.calls_to_build
+}

@@ -45,3 +45,12 @@ pub fn Sketch.layouts(self) -> List<Layout> {
 
   layouts
 }
+
+// Joining lists shows any item that's lost, repeated or out of order.
+pub fn append(left: List<Int>, right: List<Int>) -> List<Int> { left + right }
+
+pub fn singletons(size: Size) -> List<List<Int>> {
+  List.filled_by(size, item => numbers(item, item + 1))
+}
+
+pub fn numbers(start: Int, end: Int) -> List<Int> { List.filled_by(end - start, i => start + i) }
