@@ -58,7 +58,7 @@ pub fn Layout.divided(take level: Level) -> Layout {
 
   // A total extends its block's longest run, if there is one.
   calls_per_total = if has_runs { 1 } else { level.width() - 1 }
-  calls_to_build = level.run_results()
+  calls_to_build = level.totals_offset()
     + blocks * (calls_per_total + block.calls_to_build)
     + head.calls_to_build
     + tail.calls_to_build
@@ -90,21 +90,22 @@ pub fn Level.size_after(self, divider: Int) -> Size {
 }
 
 fn Level.max_pieces(self) -> Int {
-  reach = if @has_runs {
-    2
-  } else {
-    max(@head.size, @block.size) + max(@tail.size, @block.size) + 2
-  }
-
+  reach = pieces_to_dividers(@has_runs, @head.size, @block.size, @tail.size)
   max(reach + @totals.max_pieces, max(@block.max_pieces, max(@head.max_pieces, @tail.max_pieces)))
+}
+
+// The most pieces that a range needs before its first divider and after its last.
+pub fn pieces_to_dividers(has_runs: Bool, head: Size, block: Size, tail: Size) -> Int {
+  if has_runs { 2 } else { max(head, block) + max(tail, block) + 2 }
+}
+
+// How many results a level's runs store, where `ends` is the size of its head and tail together.
+pub fn run_results(has_runs: Bool, ends: Int, blocks: Size, block: Size) -> Int {
+  if has_runs { ends + blocks * 2 * block } else { 0 }
 }
 
 // A level's results are kept in this order: each divider's leftward and rightward runs, the blocks'
 // totals, and then the results of the layouts of the head, each block, the tail and the totals.
-
-fn Level.run_results(self) -> Int {
-  if @has_runs { @head.size + @blocks() * 2 * @block.size + @tail.size } else { 0 }
-}
 
 // A run's results are kept from the shortest, of two units, to the longest.
 pub fn Level.leftward_offset(self, divider: Int) -> Int {
@@ -113,7 +114,9 @@ pub fn Level.leftward_offset(self, divider: Int) -> Int {
 
 pub fn Level.rightward_offset(self, divider: Int) -> Int { @head.size + divider * 2 * @block.size }
 
-pub fn Level.totals_offset(self) -> Int { @run_results() }
+pub fn Level.totals_offset(self) -> Int {
+  run_results(@has_runs, @head.size + @tail.size, @blocks(), @block.size)
+}
 
 pub fn Level.head_offset(self) -> Int { @totals_offset() + @blocks() }
 

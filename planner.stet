@@ -1,0 +1,114 @@
+// Chooses the dividing points, by trying many spacings on each level and keeping the one that
+// stores least.
+//
+// More pieces never need more storage. That's because each cut that's tried for one limit is tried
+// for every higher one, or is passed over only when it can't win.
+
+import ./layout { Layout, Level, pieces_to_dividers, run_results }
+
+// Remembers the best layout for each size and limit on pieces, since the levels share most of them.
+pub type Planner { best: Map<(Size, Size), Frozen<Layout>> = Map() }
+
+// A way to divide a row. What's left over is shared between the head and the tail.
+data Cut { blocks: Size, block_size: Size, has_runs: Bool }
+
+pub fn Planner.new() -> Planner { Planner {} }
+
+// Returns none if there are units but no pieces, or if the results would be too many to count.
+pub fn Planner.smallest(edit self, size: Size, max_pieces: Size) -> Frozen<Layout>? {
+  if size <= max_pieces or max_pieces >= 2 { return @remembered(size, max_pieces) }
+  if max_pieces == 0 { return none }
+  Frozen.of(try Layout.every_range(size))
+}
+
+fn Planner.remembered(edit self, size: Size, max_pieces: Size) -> Frozen<Layout> {
+  key = (size, min(size, max_pieces))
+  if @best.get(key) is some(known) { return known }
+  layout = Frozen.of(if size <= max_pieces { Layout.bare(size) } else { @search(size, max_pieces) })
+  @best[key] = layout
+  layout
+}
+
+fn Planner.search(edit self, size: Size, max_pieces: Size) -> Layout {
+  var best: Layout? = none
+  @try_walks(size, max_pieces, edit best)
+  if max_pieces >= 3 { @try_runs(size, max_pieces, edit best) }
+
+  // One divider in the middle always works, and its runs alone store size - 2 results.
+  if best is some(found) and found.stored <= size - 2 { return found }
+  halved = @halved(size, max_pieces)
+  if best is some(found) and found.stored <= halved.stored { found } else { halved }
+}
+
+fn Planner.halved(edit self, size: Size, max_pieces: Size) -> Layout {
+  Layout.divided(Level {
+    head: @remembered((size - 2) / 2, max_pieces),
+    block: @remembered(0, max_pieces),
+    tail: @remembered((size - 1) / 2, max_pieces),
+    totals: @remembered(0, max_pieces),
+    has_runs: true,
+  })
+}
+
+// Tries the cuts that store only totals, from the widest blocks that the limit allows. Blocks of
+// two have no runs to leave out, so try_runs has those.
+fn Planner.try_walks(edit self, size: Size, max_pieces: Size, edit best: Layout?) {
+  var width = max_pieces / 2 + 1
+  while width >= 3 {
+    // The head and the tail are no larger than a block, so that they're no longer to walk.
+    blocks = (size + 2).ceil_div(width) - 2
+    if blocks >= to_beat(size, best) { return }
+
+    // The narrowest blocks of that number leave the most pieces for their totals.
+    width = max(3, (size + 2).ceil_div(blocks + 2))
+    @try_cut(size, max_pieces, Cut { blocks, block_size: width - 2, has_runs: false }, edit best)
+    width -= 1
+  }
+}
+
+// Tries the cuts that store runs. Even if the totals get only one piece, the best width is near the
+// square root of the size. Close widths store nearly the same, so the steps between them grow.
+fn Planner.try_runs(edit self, size: Size, max_pieces: Size, edit best: Layout?) {
+  widest = 2 * size.isqrt() + 2
+  var width = 2
+  while width <= widest {
+    // The head and the tail have runs from one side only, so it may pay to make them larger.
+    for spare in 1..=2 {
+      blocks = size / width - spare
+      if blocks < 1 { continue }
+      @try_cut(size, max_pieces, Cut { blocks, block_size: width - 2, has_runs: true }, edit best)
+    }
+
+    width += 1 + width / 8
+  }
+}
+
+// Replaces the best layout if this cut stores less. It gives up as soon as the parts so far store
+// too much, which saves planning the others.
+fn Planner.try_cut(edit self, size: Size, max_pieces: Size, cut: Cut, edit best: Layout?) {
+  Cut { blocks, block_size, has_runs } = cut
+  ends = size - 2 - blocks * (block_size + 2)
+  (head_size, tail_size) = (ends / 2, ends - ends / 2)
+  reach = pieces_to_dividers(has_runs, head_size, block_size, tail_size)
+  if reach >= max_pieces { return }
+
+  var room = to_beat(size, best) - blocks - run_results(has_runs, ends, blocks, block_size)
+  if room <= 0 { return }
+
+  block = @remembered(block_size, max_pieces)
+  room -= blocks * block.stored
+  if room <= 0 { return }
+
+  totals = @smallest(blocks, max_pieces - reach) else return
+  room -= totals.stored
+  if room <= 0 { return }
+
+  head = @remembered(head_size, max_pieces)
+  tail = @remembered(tail_size, max_pieces)
+  if head.stored + tail.stored >= room { return }
+  best = Layout.divided(Level { head, block, tail, totals, has_runs })
+}
+
+// Until a cut is found, the one to beat is halving. That stores less than a result for each unit on
+// each level, and a Size can be halved 56 times at most.
+fn to_beat(size: Size, best: Layout?) -> Int { best?.stored else (size * 56) }

@@ -1,0 +1,55 @@
+fn smallest(size: Size, max_pieces: Size) -> Frozen<Layout> {
+  var planner = Planner.new()
+  planner.smallest(size, max_pieces) else panic("there's a layout for {size} and {max_pieces}")
+}
+
+test "a layout has the right size and keeps to its limit, and more pieces never store more" {
+  var planner = Planner.new()
+  for size in 0..=200 {
+    var before = Int.max_value()
+    for max_pieces in 1..=size + 1 {
+      layout = planner.smallest(size, max_pieces) else panic("there's a layout")
+      expect layout.size == size and layout.max_pieces <= max_pieces
+      expect layout.stored <= before
+      before = layout.stored
+    }
+
+    expect before == 0
+  }
+}
+
+test "no pieces are enough for no units only" {
+  var planner = Planner.new()
+  expect planner.smallest(0, 0) is not none and planner.smallest(1, 0) is none
+}
+
+// With two pieces, the ranges across the middle force a result for all but two of the units, and
+// each half has the same problem. So no layout of any kind stores less than this.
+fn least_for_two_pieces(size: Int) -> Int {
+  if size <= 2 { return 0 }
+  size - 2 + least_for_two_pieces((size - 2) / 2) + least_for_two_pieces((size - 1) / 2)
+}
+
+test "two pieces store what halving does" {
+  size = each(3, 10, 1000, 65_537)
+  expect smallest(size, 2).stored == least_for_two_pieces(size)
+}
+
+// These bounds come from a separate script, and guard against a search that's become worse.
+test "storage for a million units falls quickly as pieces are added" {
+  (max_pieces, most) = each(
+    (2, 16_951_500),
+    (3, 6_020_000),
+    (4, 3_198_000),
+    (5, 2_359_000),
+    (9, 1_104_000),
+    (20, 332_000),
+    (100, 31_500),
+    (1000, 2300),
+  )
+  expect smallest(1_000_000, max_pieces).stored <= most
+}
+
+test "a cut whose totals would store nearly 2^63 results is passed over" {
+  expect smallest(1 << 34, 7).stored < 1 << 35
+}
