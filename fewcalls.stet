@@ -1,3 +1,119 @@
 // A frozen sequence that answers any range summary with at most a chosen number of combining calls.
+//
+// It's for operations that are costly and can't be undone, such as multiplying matrices. The
+// combining function has to be associative, but needs no inverse and no identity, and its order
+// may matter.
 
 pub module
+
+import ./layout { Layout }
+import ./operation { Operation }
+import ./planner { Planner }
+import ./route { Leg, route }
+import ./store { Store }
+
+pub type Limit =
+  | calls(Size)  // No query combines more often than this.
+
+// What a sequence will cost. It's worked out from the number of items, without combining any.
+pub type Plan { layout: Frozen<Layout> }
+
+// With no calls, each range has its own result, and over 2^32 items have more than an Int can
+// count.
+pub data TooManyResults { size: Size }
+
+TooManyResults is Shown {
+  fn text(self) -> Text {
+    "{@size} items have too many ranges to store them all, so allow a call"
+  }
+}
+
+pub fn Plan.new(size: Size, limit: Limit) -> Plan fails TooManyResults {
+  var planner = Planner.new()
+  layout = match limit {
+    :calls(calls) => planner.smallest(size, min(calls + 1, size)) else fail TooManyResults { size }
+  }
+
+  Plan { layout }
+}
+
+// The number of items.
+pub fn Plan.size(self) -> Size { @layout.size }
+
+// Exactly how many results will be stored, besides the items.
+pub fn Plan.stored(self) -> Int { @layout.stored }
+
+// No query makes more combining calls than this.
+pub fn Plan.max_calls(self) -> Int { max(@layout.max_pieces - 1, 0) }
+
+// Exactly how many combining calls it takes to make the stored results.
+pub fn Plan.calls_to_build(self) -> Int { @layout.calls_to_build }
+
+pub type Ranges<T: Owned + Copy> { pub readonly plan: Plan, store: Store<T> }
+
+pub data WrongSize { planned: Size, given: Size }
+
+WrongSize is Shown {
+  fn text(self) -> Text { "the plan is for {@planned} items, but there are {@given}" }
+}
+
+// Plans and builds in one step. To see the cost first, use Plan.new and then Plan.build.
+pub fn Ranges.new(take items: List<T>, take combine: fn(T, T) -> T, limit: Limit) -> Ranges<T>
+    fails TooManyResults {
+  Ranges.of(Plan.new(items.size, limit), items, combine)
+}
+
+// Makes the stored results. A plan can be used for any number of sequences of its size.
+pub fn Plan.build<T: Owned + Copy>(
+  self,
+  take items: List<T>,
+  take combine: fn(T, T) -> T,
+) -> Ranges<T> fails WrongSize {
+  if items.size != @size() { fail WrongSize { planned: @size(), given: items.size } }
+  Ranges.of(self, items, combine)
+}
+
+fn Ranges.of(take plan: Plan, take items: List<T>, take combine: fn(T, T) -> T) -> Ranges<T> {
+  store = Store.new(plan.layout, items, Operation.new(combine))
+  Ranges { plan, store }
+}
+
+pub fn Ranges.items(self) -> [T] { @store.values[..@plan.size()] }
+
+// A range has to have at least one item, since there may be no identity to summarize none by.
+pub data BadRange { start: Int, end: Int, size: Size }
+
+BadRange is Shown {
+  fn text(self) -> Text {
+    if @start >= @end {
+      "the range {@start}..{@end} has no items"
+    } else {
+      "the range {@start}..{@end} isn't inside 0..{@size}"
+    }
+  }
+}
+
+// Returns what combining the items in start..end from left to right would. The range includes start
+// but not end.
+pub fn Ranges.summary(self, start: Int, end: Int) -> T fails BadRange {
+  @store.join(@legs(start, end))
+}
+
+// An item or a stored result: the summary of the items in start..end.
+pub data Piece<T> { start: Int, end: Int, summary: read T }
+
+// Lists the pieces that `summary` combines for this range, from left to right. It borrows their
+// values, and combines nothing.
+pub fn Ranges.pieces(self, start: Int, end: Int) -> List<Piece<T>> fails BadRange {
+  var pieces = List<Piece<T>>()
+  for leg in @legs(start, end) {
+    pieces.push(Piece { start: leg.start, end: leg.end, summary: @store.values[leg.slot] })
+  }
+
+  pieces
+}
+
+fn Ranges.legs(self, start: Int, end: Int) -> List<Leg> fails BadRange {
+  if not (0 <= start < end <= @plan.size()) { fail BadRange { start, end, size: @plan.size() } }
+  route(@plan.layout, start, end)
+}

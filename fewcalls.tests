@@ -1,0 +1,105 @@
+import ./samples { append, numbers, singletons }
+
+// A summary that counts the calls that went into it.
+data Counted { items: List<Int>, calls: Int }
+
+fn append_counted(left: Counted, right: Counted) -> Counted {
+  Counted { items: left.items + right.items, calls: left.calls + right.calls + 1 }
+}
+
+fn counted(size: Size, limit: Limit) -> Ranges<Counted> {
+  Ranges.new(singletons(size).map(items => Counted { items, calls: 0 }), append_counted, limit)
+}
+
+// Checks a range's summary and its pieces, and returns the calls that its query made.
+fn check_range(ranges: Ranges<Counted>, start: Int, end: Int) -> Int {
+  summary = ranges.summary(start, end)
+  expect summary.items == numbers(start, end)
+
+  pieces = ranges.pieces(start, end)
+  expect pieces.all(piece => piece.summary.items == numbers(piece.start, piece.end))
+  expect pieces.flat_map(piece => numbers(piece.start, piece.end)) == summary.items
+
+  calls = summary.calls - pieces.sum(piece => piece.summary.calls)
+  expect calls == pieces.size - 1
+  calls
+}
+
+fn check_every_range(ranges: Ranges<Counted>) {
+  size = ranges.plan.size()
+  expect ranges.store.values.size == size + ranges.plan.stored()
+  for end in 1..=size {
+    for start in 0..end {
+      expect check_range(ranges, start, end) <= ranges.plan.max_calls()
+    }
+  }
+}
+
+test "every range of a short sequence is right, under every limit on calls" {
+  size = each(0..=20)
+  for calls in 0..=size {
+    ranges = counted(size, :calls(calls))
+    expect ranges.plan.max_calls() <= calls
+    check_every_range(ranges)
+  }
+}
+
+test "every range is right where levels are nested" {
+  calls = each(1, 2, 3, 4, 6, 9, 15)
+  ranges = counted(101, :calls(calls))
+  expect ranges.plan.max_calls() <= calls
+  check_every_range(ranges)
+}
+
+fn join_with(left: Text, right: Text, separator: Str) -> Text { "{left}{separator}{right}" }
+
+test "joining with a separator works, though it has no identity" {
+  words = Ranges<Text>.new(["a", "b", "", "d", "e"], join_with(_, _, "-"), :calls(1))
+  expect words.summary(0, 5) == "a-b--d-e"
+  expect words.summary(2, 3) == ""
+  expect words.items() == ["a", "b", "", "d", "e"]
+}
+
+fn never_called(_left: Int, _right: Int) -> Int { panic("nothing should be combined") }
+
+test "with enough calls, nothing is combined until a query needs it" {
+  ranges = Ranges.new(numbers(0, 5), never_called, :calls(each(4, 5, 1 << 56)))
+  expect ranges.plan.stored() == 0 and ranges.plan.max_calls() == 4
+  expect ranges.pieces(0, 5).size == 5
+  expect ranges.summary(3, 4) == 3
+}
+
+test "a range that's empty, backward or outside the items is refused" {
+  ranges = Ranges.new(singletons(4), append, :calls(1))
+  (start, end) = each((2, 2), (3, 1), (-1, 2), (0, 5), (4, 5), (Int.min_value(), Int.max_value()))
+  expect ranges.summary(start, end) fails BadRange { start, end, size: 4 }
+  expect ranges.pieces(start, end) fails BadRange { start, end, size: 4 }
+}
+
+test "a sequence may be empty" {
+  ranges = Ranges.new(singletons(0), append, :calls(each(0, 3)))
+  expect (ranges.plan.stored(), ranges.plan.max_calls()) == (0, 0)
+  expect ranges.summary(0, 0) fails BadRange { .. }
+}
+
+test "a plan builds any sequence of its size, and no other" {
+  plan = Plan.new(6, :calls(1))
+  expect plan.build(singletons(6), append).summary(1, 4) == [1, 2, 3]
+  expect plan.build(numbers(0, 6), add).summary(1, 6) == 15
+  expect plan.build(numbers(0, 7), never_called) fails WrongSize { planned: 6, given: 7 }
+}
+
+fn add(left: Int, right: Int) -> Int { left + right }
+
+test "storage that could never be built is still reported, as far as an Int can count" {
+  expect Plan.new(1_000_000, :calls(0)).stored() == 499_999_500_000
+  expect Plan.new(1 << 32, :calls(0)).stored() == 9_223_372_034_707_292_160
+  expect Plan.new((1 << 32) + 1, :calls(0)) fails TooManyResults { .. }
+  expect Plan.new(1 << 56, :calls(1)).max_calls() == 1
+}
+
+test "failures say what was wrong" {
+  expect "{BadRange { start: 2, end: 2, size: 4 }}" == "the range 2..2 has no items"
+  expect "{BadRange { start: 0, end: 5, size: 4 }}" == "the range 0..5 isn't inside 0..4"
+  expect "{WrongSize { planned: 6, given: 7 }}" == "the plan is for 6 items, but there are 7"
+}
