@@ -13,7 +13,10 @@ import ./route { Leg, route }
 import ./store { Store }
 
 pub type Limit =
-  | calls(Size)  // No query combines more often than this.
+  // No query combines more often than this. The plan stores as little as it can.
+  | calls(Size)
+  // No more results are stored than this, besides the items. The plan makes as few calls as it can.
+  | stored(Size)
 
 // What a sequence will cost. It's worked out from the number of items, without combining any.
 pub type Plan { layout: Frozen<Layout> }
@@ -32,6 +35,7 @@ pub fn Plan.new(size: Size, limit: Limit) -> Plan fails TooManyResults {
   var planner = Planner.new()
   layout = match limit {
     :calls(calls) => planner.smallest(size, min(calls + 1, size)) else fail TooManyResults { size }
+    :stored(stored) => planner.fewest_pieces(size, stored)
   }
 
   Plan { layout }

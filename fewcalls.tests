@@ -51,6 +51,29 @@ test "every range is right where levels are nested" {
   check_every_range(ranges)
 }
 
+test "every range is right under a limit on stored results" {
+  (size, stored) = (each(0, 1, 2, 9, 40), each(0, 1, 5, 30, 100, 1000))
+  ranges = counted(size, :stored(stored))
+  expect ranges.store.values.size - size <= stored
+  check_every_range(ranges)
+}
+
+test "a limit on stored results gets the fewest calls that any limit on calls would fit in it" {
+  size = each(3, 17, 64, 150)
+  needs = List.filled_by(size, calls => Plan.new(size, :calls(calls)).stored())
+  for need in Set.of(needs) {
+    for stored in max(need - 1, 0)..=need {
+      expect Plan.new(size, :stored(stored)).max_calls() == needs.find_where(it => it <= stored)
+    }
+  }
+}
+
+test "the least and the most storage that can be asked for" {
+  expect Plan.new(1000, :stored(0)).max_calls() == 999
+  expect Plan.new(1000, :stored(1 << 56)).max_calls() == 0
+  expect Plan.new(1 << 33, :stored(1 << 56)).max_calls() == 1
+}
+
 fn join_with(left: Text, right: Text, separator: Str) -> Text { "{left}{separator}{right}" }
 
 test "joining with a separator works, though it has no identity" {

@@ -21,6 +21,21 @@ pub fn Planner.smallest(edit self, size: Size, max_pieces: Size) -> Frozen<Layou
   Frozen.of(try Layout.every_range(size))
 }
 
+// Finds the lowest limit on pieces whose layout fits, by bisection. A bare layout always does.
+pub fn Planner.fewest_pieces(edit self, size: Size, max_stored: Size) -> Frozen<Layout> {
+  var best = Frozen.of(Layout.bare(size)), too_few = 0, enough: Int = size
+  while too_few + 1 < enough {
+    middle = (too_few + enough) / 2
+    if @smallest(size, middle) is some(layout) and layout.stored <= max_stored {
+      (best, enough) = (layout, middle)
+    } else {
+      too_few = middle
+    }
+  }
+
+  best
+}
+
 fn Planner.remembered(edit self, size: Size, max_pieces: Size) -> Frozen<Layout> {
   key = (size, min(size, max_pieces))
   if @best.get(key) is some(known) { return known }
