@@ -32,6 +32,9 @@ TooManyResults is Shown {
 }
 
 pub fn Plan.new(size: Size, limit: Limit) -> Plan fails TooManyResults {
+  claim fails == (limit == :calls(0) and size > 1 << 32)
+  claim if succeeds { result.size() == size and result.keeps_to(limit) }
+
   var planner = Planner.new()
   layout = match limit {
     :calls(calls) => planner.smallest(size, min(calls + 1, size)) else fail TooManyResults { size }
@@ -52,6 +55,13 @@ pub fn Plan.max_calls(self) -> Int { max(@layout.max_pieces - 1, 0) }
 
 // Exactly how many combining calls it takes to make the stored results.
 pub fn Plan.calls_to_build(self) -> Int { @layout.calls_to_build }
+
+pub spec fn Plan.keeps_to(self, limit: Limit) -> Bool {
+  match limit {
+    :calls(calls) => @max_calls() <= calls
+    :stored(stored) => @stored() <= stored
+  }
+}
 
 pub type Ranges<T: Owned + Copy> { pub readonly plan: Plan, store: Store<T> }
 
@@ -100,6 +110,9 @@ BadRange is Shown {
 // Returns what combining the items in start..end from left to right would. The range includes start
 // but not end.
 pub fn Ranges.summary(self, start: Int, end: Int) -> T fails BadRange {
+  claim fails == not (0 <= start < end <= @plan.size())
+  claim Operation.apply.calls.size <= @plan.max_calls()
+
   @store.join(@legs(start, end))
 }
 

@@ -17,7 +17,10 @@ pub type Layout {
     :bare => @max_pieces == @size and @stored == 0 and @calls_to_build == 0
     :every_range =>
       @max_pieces == 1 and @stored == long_ranges(@size) and @calls_to_build == @stored
-    :divided(level) => level.adds_up_to(@size, @max_pieces, @stored, @calls_to_build)
+    :divided(level) => @size == level.size()
+      and @max_pieces == level.most_pieces()
+      and @stored == level.stored()
+      and @calls_to_build == level.calls_to_build()
   }
 
 pub type Shape =
@@ -136,25 +139,26 @@ pub fn every_range_offset(end: Int) -> Int { (end - 1) * (end - 2) / 2 }
 // How many of a row's ranges have two units or more.
 pub spec fn long_ranges(size: Int) -> Int { size * (size - 1) / 2 }
 
-spec fn Level.adds_up_to(self, size: Int, max_pieces: Int, stored: Int, calls: Int) -> Bool {
-  blocks = @totals.size
-  runs = if @has_runs { @head.size + blocks * 2 * @block.size + @tail.size } else { 0 }
-  reach = if @has_runs {
-    2
-  } else {
-    max(@head.size, @block.size) + max(@tail.size, @block.size) + 2
-  }
+pub spec fn Level.point(self, divider: Int) -> Int { @head.size + 1 + divider * (@block.size + 2) }
 
-  calls_per_total = if @has_runs { 1 } else { @block.size + 1 }
+pub spec fn Level.size(self) -> Int { @point(@totals.size) + 1 + @tail.size }
 
-  size == @head.size + blocks * (@block.size + 2) + @tail.size + 2
-    and max_pieces >= reach + @totals.max_pieces
-    and max_pieces >= max(@head.max_pieces, max(@block.max_pieces, @tail.max_pieces))
-    and stored == runs + blocks * (1 + @block.stored) + @head.stored + @tail.stored + @totals.stored
-    and calls
-      == runs
-        + blocks * (calls_per_total + @block.calls_to_build)
-        + @head.calls_to_build
-        + @tail.calls_to_build
-        + @totals.calls_to_build
+pub spec fn Level.most_pieces(self) -> Int {
+  walks = max(@head.size, @block.size) + max(@tail.size, @block.size)
+  across = 2 + @totals.max_pieces + if @has_runs { 0 } else { walks }
+  max(across, max(@block.max_pieces, max(@head.max_pieces, @tail.max_pieces)))
+}
+
+pub spec fn Level.in_runs(self) -> Int {
+  if @has_runs { @head.size + @totals.size * 2 * @block.size + @tail.size } else { 0 }
+}
+
+pub spec fn Level.stored(self) -> Int {
+  @in_runs() + @totals.size * (1 + @block.stored) + @head.stored + @tail.stored + @totals.stored
+}
+
+pub spec fn Level.calls_to_build(self) -> Int {
+  per_block = @block.calls_to_build + if @has_runs { 1 } else { @block.size + 1 }
+  elsewhere = @head.calls_to_build + @tail.calls_to_build + @totals.calls_to_build
+  @in_runs() + @totals.size * per_block + elsewhere
 }

@@ -44,3 +44,12 @@ fn Place.part(self, point: Int, offset: Int) -> Place {
     results: @results + offset,
   }
 }
+
+// A Place as the claims see it, with arithmetic that can't overflow.
+pub spec data Row { origin: Int, scale: Int, units: Int, results: Int }
+
+pub spec fn Place.row(self) -> Row {
+  Row { origin: @origin, scale: @scale, units: @units, results: @results }
+}
+
+pub spec fn Row.position(self, point: Int) -> Int { @origin + point * @scale }

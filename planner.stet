@@ -8,6 +8,7 @@ import ./layout { Layout, Level, pieces_to_dividers, run_results }
 
 // Remembers the best layout for each size and limit on pieces, since the levels share most of them.
 pub type Planner { best: Map<(Size, Size), Frozen<Layout>> = Map() }
+  claim every key, layout in @best { layout.size == key.0 and layout.max_pieces <= key.1 }
 
 // A way to divide a row. What's left over is shared between the head and the tail.
 data Cut { blocks: Size, block_size: Size, has_runs: Bool }
@@ -16,6 +17,9 @@ pub fn Planner.new() -> Planner { Planner {} }
 
 // Returns none if there are units but no pieces, or if the results would be too many to count.
 pub fn Planner.smallest(edit self, size: Size, max_pieces: Size) -> Frozen<Layout>? {
+  claim if result is some(layout) { layout.size == size and layout.max_pieces <= max_pieces }
+  claim (result is none) == ((max_pieces == 0 and size > 0) or (max_pieces == 1 and size > 1 << 32))
+
   if size <= max_pieces or max_pieces >= 2 { return @remembered(size, max_pieces) }
   if max_pieces == 0 { return none }
   Frozen.of(try Layout.every_range(size))
@@ -23,6 +27,8 @@ pub fn Planner.smallest(edit self, size: Size, max_pieces: Size) -> Frozen<Layou
 
 // Finds the lowest limit on pieces whose layout fits, by bisection. A bare layout always does.
 pub fn Planner.fewest_pieces(edit self, size: Size, max_stored: Size) -> Frozen<Layout> {
+  claim result.size == size and result.stored <= max_stored
+
   var best = Frozen.of(Layout.bare(size)), too_few = 0, enough: Int = size
   while too_few + 1 < enough {
     middle = (too_few + enough) / 2
@@ -37,6 +43,9 @@ pub fn Planner.fewest_pieces(edit self, size: Size, max_stored: Size) -> Frozen<
 }
 
 fn Planner.remembered(edit self, size: Size, max_pieces: Size) -> Frozen<Layout> {
+  proved require size <= max_pieces or max_pieces >= 2
+  claim result.size == size and result.max_pieces <= max_pieces
+
   key = (size, min(size, max_pieces))
   if @best.get(key) is some(known) { return known }
   layout = Frozen.of(if size <= max_pieces { Layout.bare(size) } else { @search(size, max_pieces) })
@@ -45,6 +54,9 @@ fn Planner.remembered(edit self, size: Size, max_pieces: Size) -> Frozen<Layout>
 }
 
 fn Planner.search(edit self, size: Size, max_pieces: Size) -> Layout {
+  proved require 2 <= max_pieces < size
+  claim result.size == size and result.max_pieces <= max_pieces
+
   var best: Layout? = none
   @try_walks(size, max_pieces, edit best)
   if max_pieces >= 3 { @try_runs(size, max_pieces, edit best) }
@@ -56,6 +68,9 @@ fn Planner.search(edit self, size: Size, max_pieces: Size) -> Layout {
 }
 
 fn Planner.halved(edit self, size: Size, max_pieces: Size) -> Layout {
+  proved require 2 <= max_pieces < size
+  claim result.size == size and result.max_pieces <= max_pieces
+
   Layout.divided(Level {
     head: @remembered((size - 2) / 2, max_pieces),
     block: @remembered(0, max_pieces),
@@ -68,6 +83,9 @@ fn Planner.halved(edit self, size: Size, max_pieces: Size) -> Layout {
 // Tries the cuts that store only totals, from the widest blocks that the limit allows. Blocks of
 // two have no runs to leave out, so try_runs has those.
 fn Planner.try_walks(edit self, size: Size, max_pieces: Size, edit best: Layout?) {
+  proved require 2 <= max_pieces < size
+  claim if is_within(old best, size, max_pieces) { is_within(best, size, max_pieces) }
+
   var width = max_pieces / 2 + 1
   while width >= 3 {
     // The head and the tail are no larger than a block, so that they're no longer to walk.
@@ -84,6 +102,9 @@ fn Planner.try_walks(edit self, size: Size, max_pieces: Size, edit best: Layout?
 // Tries the cuts that store runs. Even if the totals get only one piece, the best width is near the
 // square root of the size. Close widths store nearly the same, so the steps between them grow.
 fn Planner.try_runs(edit self, size: Size, max_pieces: Size, edit best: Layout?) {
+  proved require 2 <= max_pieces < size
+  claim if is_within(old best, size, max_pieces) { is_within(best, size, max_pieces) }
+
   widest = 2 * size.isqrt() + 2
   var width = 2
   while width <= widest {
@@ -101,6 +122,9 @@ fn Planner.try_runs(edit self, size: Size, max_pieces: Size, edit best: Layout?)
 // Replaces the best layout if this cut stores less. It gives up as soon as the parts so far store
 // too much, which saves planning the others.
 fn Planner.try_cut(edit self, size: Size, max_pieces: Size, cut: Cut, edit best: Layout?) {
+  proved require 2 <= max_pieces < size
+  claim if is_within(old best, size, max_pieces) { is_within(best, size, max_pieces) }
+
   Cut { blocks, block_size, has_runs } = cut
   ends = size - 2 - blocks * (block_size + 2)
   (head_size, tail_size) = (ends / 2, ends - ends / 2)
@@ -127,3 +151,7 @@ fn Planner.try_cut(edit self, size: Size, max_pieces: Size, cut: Cut, edit best:
 // Until a cut is found, the one to beat is halving. That stores less than a result for each unit on
 // each level, and a Size can be halved 56 times at most.
 fn to_beat(size: Size, best: Layout?) -> Int { best?.stored else (size * 56) }
+
+spec fn is_within(best: Layout?, size: Int, max_pieces: Int) -> Bool {
+  if best is some(layout) { layout.size == size and layout.max_pieces <= max_pieces } else { true }
+}

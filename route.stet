@@ -1,14 +1,25 @@
 // Finds the stored pieces that make up a range.
 
 import ./layout { Layout, Level, every_range_offset }
-import ./place { Place }
+import ./place { Place, Row }
 
 // The summary of the items in start..end is kept in this slot.
 pub data Leg { start: Int, end: Int, slot: Int }
 
+// Each leg starts where the one before it ended, and none is empty.
+pub spec fn covers(legs: [Leg], start: Int, end: Int) -> Bool {
+  if legs.is_empty() { return start == end }
+  legs[0].start == start
+    and legs[legs.size - 1].end == end
+    and (every leg in legs { leg.start < leg.end })
+    and every index in 1..legs.size { legs[index - 1].end == legs[index].start }
+}
+
 // Lists the pieces of the items in start..end, from left to right.
 pub fn route(layout: Layout, start: Int, end: Int) -> List<Leg> {
   require 0 <= start <= end <= layout.size
+  claim covers(result, start, end)
+  claim result.size <= layout.max_pieces
 
   var legs = List<Leg>()
   cross(layout, Place.of_items(layout.size), start, end, edit legs)
@@ -17,6 +28,10 @@ pub fn route(layout: Layout, start: Int, end: Int) -> List<Leg> {
 
 // Adds the legs from one of a row's points to another.
 fn cross(layout: Layout, place: Place, start: Int, end: Int, edit legs: List<Leg>) {
+  proved require 0 <= start <= end <= layout.size and place.scale > 0
+  claim continues(old legs, legs, place.row(), start, end)
+  claim legs.size <= old legs.size + layout.max_pieces
+
   match layout.shape {
     :bare => walk(place, start, end, edit legs)
     :every_range => jump(place, start, end, every_range_offset(end), edit legs)
@@ -25,6 +40,10 @@ fn cross(layout: Layout, place: Place, start: Int, end: Int, edit legs: List<Leg
 }
 
 fn cross_level(level: Level, place: Place, start: Int, end: Int, edit legs: List<Leg>) {
+  proved require 0 <= start <= end <= level.size() and place.scale > 0
+  claim continues(old legs, legs, place.row(), start, end)
+  claim legs.size <= old legs.size + level.most_pieces()
+
   if end < level.divider(0) {
     return cross(level.head, place.head(level), start, end, edit legs)
   }
@@ -47,15 +66,27 @@ fn cross_level(level: Level, place: Place, start: Int, end: Int, edit legs: List
 }
 
 fn first_divider_from(level: Level, point: Int) -> Int {
+  proved require point <= level.point(level.totals.size)
+  claim 0 <= result <= level.totals.size and point <= level.point(result)
+  claim result == 0 or level.point(result - 1) < point
+
   if point <= level.divider(0) { 0 } else { last_divider_up_to(level, point - 1) + 1 }
 }
 
 fn last_divider_up_to(level: Level, point: Int) -> Int {
+  proved require point >= level.point(0)
+  claim 0 <= result <= level.totals.size and level.point(result) <= point
+  claim result == level.totals.size or point < level.point(result + 1)
+
   min((point - level.divider(0)) / level.width(), level.blocks())
 }
 
 // Goes between a point and the divider next to it, by that divider's run if it has one.
 fn reach(level: Level, place: Place, start: Int, end: Int, run: Int, edit legs: List<Leg>) {
+  proved require start <= end and place.scale > 0
+  claim continues(old legs, legs, place.row(), start, end)
+  claim legs.size <= old legs.size + if level.has_runs { 1 } else { end - start }
+
   if level.has_runs {
     jump(place, start, end, run, edit legs)
   } else {
@@ -65,6 +96,10 @@ fn reach(level: Level, place: Place, start: Int, end: Int, run: Int, edit legs: 
 
 // Takes one leg, from the run at this offset. A run doesn't repeat its first unit.
 fn jump(place: Place, start: Int, end: Int, run: Int, edit legs: List<Leg>) {
+  proved require start <= end and place.scale > 0
+  claim continues(old legs, legs, place.row(), start, end)
+  claim legs.size <= old legs.size + 1
+
   if end - start < 2 { return walk(place, start, end, edit legs) }
   slot = place.results + run + end - start - 2
   legs.push(Leg { start: place.position(start), end: place.position(end), slot })
@@ -72,8 +107,22 @@ fn jump(place: Place, start: Int, end: Int, run: Int, edit legs: List<Leg>) {
 
 // Takes a leg for each unit.
 fn walk(place: Place, start: Int, end: Int, edit legs: List<Leg>) {
+  proved require start <= end and place.scale > 0
+  claim continues(old legs, legs, place.row(), start, end)
+  claim legs.size == old legs.size + end - start
+
   for unit in start..end {
+    invariant continues(old legs, legs, place.row(), start, unit)
+    invariant legs.size == old legs.size + unit - start
+
     slot = place.units + unit
     legs.push(Leg { start: place.position(unit), end: place.position(unit + 1), slot })
+  }
+}
+
+// Wherever the legs began, if they had got to one of a row's points, they've now got to the other.
+spec fn continues(before: [Leg], after: [Leg], row: Row, start: Int, end: Int) -> Bool {
+  every from: Int {
+    if covers(before, from, row.position(start)) { covers(after, from, row.position(end)) }
   }
 }

@@ -20,7 +20,7 @@ pub fn Store.new(layout: Layout, take items: List<T>, take operation: Operation<
 // Combines the legs' values from left to right.
 pub fn Store.join(self, legs: [Leg]) -> T {
   require legs.size > 0
-  tested claim Operation.apply.calls.size == legs.size - 1
+  claim Operation.apply.calls.size == legs.size - 1
 
   if legs.size == 1 { return @values[legs[0].slot] }
   var summary = @operation.apply(@values[legs[0].slot], @values[legs[1].slot])
