@@ -11,7 +11,7 @@ pub type Planner { best: Map<(Size, Size), Frozen<Layout>> = Map() }
   claim every key, layout in @best { layout.size == key.0 and layout.max_pieces <= key.1 }
 
 // A way to divide a row. What's left over is shared between the head and the tail.
-data Cut { blocks: Size, block_size: Size, has_runs: Bool }
+data Cut { blocks: Size, block_size: Size, has_runs: Bool } where blocks >= 1
 
 pub fn Planner.new() -> Planner { Planner {} }
 
@@ -19,7 +19,10 @@ pub fn Planner.new() -> Planner { Planner {} }
 pub fn Planner.smallest(edit self, size: Size, max_pieces: Size) -> Frozen<Layout>? {
   claim if result is some(layout) { layout.size == size and layout.max_pieces <= max_pieces }
   claim (result is none) == ((max_pieces == 0 and size > 0) or (max_pieces == 1 and size > 1 << 32))
+  claim terminates
+  decreases (size, 4)
 
+  // allow(deep-input): a row's parts are a fraction of its size, so the depth is logarithmic.
   if size <= max_pieces or max_pieces >= 2 { return @remembered(size, max_pieces) }
   if max_pieces == 0 { return none }
   Frozen.of(try Layout.every_range(size))
@@ -28,6 +31,7 @@ pub fn Planner.smallest(edit self, size: Size, max_pieces: Size) -> Frozen<Layou
 // Finds the lowest limit on pieces whose layout fits, by bisection. A bare layout always does.
 pub fn Planner.fewest_pieces(edit self, size: Size, max_stored: Size) -> Frozen<Layout> {
   claim result.size == size and result.stored <= max_stored
+  claim terminates
 
   var best = Frozen.of(Layout.bare(size)), too_few = 0, enough: Int = size
   while too_few + 1 < enough {
@@ -45,6 +49,7 @@ pub fn Planner.fewest_pieces(edit self, size: Size, max_stored: Size) -> Frozen<
 fn Planner.remembered(edit self, size: Size, max_pieces: Size) -> Frozen<Layout> {
   proved require size <= max_pieces or max_pieces >= 2
   claim result.size == size and result.max_pieces <= max_pieces
+  decreases (size, 3)
 
   key = (size, min(size, max_pieces))
   if @best.get(key) is some(known) { return known }
@@ -56,6 +61,7 @@ fn Planner.remembered(edit self, size: Size, max_pieces: Size) -> Frozen<Layout>
 fn Planner.search(edit self, size: Size, max_pieces: Size) -> Layout {
   proved require 2 <= max_pieces < size
   claim result.size == size and result.max_pieces <= max_pieces
+  decreases (size, 2)
 
   var best: Layout? = none
   @try_walks(size, max_pieces, edit best)
@@ -70,6 +76,7 @@ fn Planner.search(edit self, size: Size, max_pieces: Size) -> Layout {
 fn Planner.halved(edit self, size: Size, max_pieces: Size) -> Layout {
   proved require 2 <= max_pieces < size
   claim result.size == size and result.max_pieces <= max_pieces
+  decreases (size, 1)
 
   Layout.divided(Level {
     head: @remembered((size - 2) / 2, max_pieces),
@@ -85,6 +92,7 @@ fn Planner.halved(edit self, size: Size, max_pieces: Size) -> Layout {
 fn Planner.try_walks(edit self, size: Size, max_pieces: Size, edit best: Layout?) {
   proved require 2 <= max_pieces < size
   claim if is_within(old best, size, max_pieces) { is_within(best, size, max_pieces) }
+  decreases (size, 1)
 
   var width = max_pieces / 2 + 1
   while width >= 3 {
@@ -104,6 +112,7 @@ fn Planner.try_walks(edit self, size: Size, max_pieces: Size, edit best: Layout?
 fn Planner.try_runs(edit self, size: Size, max_pieces: Size, edit best: Layout?) {
   proved require 2 <= max_pieces < size
   claim if is_within(old best, size, max_pieces) { is_within(best, size, max_pieces) }
+  decreases (size, 1)
 
   widest = 2 * size.isqrt() + 2
   var width = 2
@@ -124,6 +133,7 @@ fn Planner.try_runs(edit self, size: Size, max_pieces: Size, edit best: Layout?)
 fn Planner.try_cut(edit self, size: Size, max_pieces: Size, cut: Cut, edit best: Layout?) {
   proved require 2 <= max_pieces < size
   claim if is_within(old best, size, max_pieces) { is_within(best, size, max_pieces) }
+  decreases (size, 0)
 
   Cut { blocks, block_size, has_runs } = cut
   ends = size - 2 - blocks * (block_size + 2)
