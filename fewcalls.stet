@@ -32,6 +32,7 @@ TooManyResults is Shown {
 }
 
 pub fn Plan.new(size: Size, limit: Limit) -> Plan fails TooManyResults {
+  claim Operation.apply never called
   claim fails == (limit == :calls(0) and size > 1 << 32)
   claim if succeeds { result.size() == size and result.keeps_to(limit) }
 
@@ -64,6 +65,8 @@ pub spec fn Plan.keeps_to(self, limit: Limit) -> Bool {
 }
 
 pub type Ranges<T: Owned + Copy> { pub readonly plan: Plan, store: Store<T> }
+  // The plan's count of stored results is exact.
+  claim @store.values.size == @plan.size() + @plan.stored()
 
 pub data WrongSize { planned: Size, given: Size }
 
@@ -74,6 +77,9 @@ WrongSize is Shown {
 // Plans and builds in one step. To see the cost first, use Plan.new and then Plan.build.
 pub fn Ranges.new(take items: List<T>, take combine: fn(T, T) -> T, limit: Limit) -> Ranges<T>
     fails TooManyResults {
+  claim fails == (limit == :calls(0) and old items.size > 1 << 32)
+  claim if succeeds { result.plan.keeps_to(limit) }
+
   Ranges.of(Plan.new(items.size, limit), items, combine)
 }
 
@@ -83,6 +89,10 @@ pub fn Plan.build<T: Owned + Copy>(
   take items: List<T>,
   take combine: fn(T, T) -> T,
 ) -> Ranges<T> fails WrongSize {
+  claim fails == (old items.size != @size())
+  claim if succeeds { identical(result.plan, self) }
+  claim if succeeds { Operation.apply.calls.size == @calls_to_build() }
+
   if items.size != @size() { fail WrongSize { planned: @size(), given: items.size } }
   Ranges.of(self, items, combine)
 }

@@ -12,7 +12,7 @@ pub type Layout {
   pub readonly stored: Int,
   pub readonly calls_to_build: Int,
 }
-  claim @max_pieces >= 0 and @stored >= 0
+  claim @max_pieces >= 0 and @stored >= 0 and @calls_to_build >= 0
   claim match @shape {
     :bare => @max_pieces == @size and @stored == 0 and @calls_to_build == 0
     :every_range =>
@@ -149,6 +149,12 @@ pub spec fn Level.most_pieces(self) -> Int {
   max(across, max(@block.max_pieces, max(@head.max_pieces, @tail.max_pieces)))
 }
 
+pub spec fn Level.leftward(self, divider: Int) -> Int {
+  if divider == 0 { 0 } else { @rightward(divider) - @block.size }
+}
+
+pub spec fn Level.rightward(self, divider: Int) -> Int { @head.size + divider * 2 * @block.size }
+
 pub spec fn Level.in_runs(self) -> Int {
   if @has_runs { @head.size + @totals.size * 2 * @block.size + @tail.size } else { 0 }
 }
@@ -157,8 +163,12 @@ pub spec fn Level.stored(self) -> Int {
   @in_runs() + @totals.size * (1 + @block.stored) + @head.stored + @tail.stored + @totals.stored
 }
 
+pub spec fn Level.calls_per_total(self) -> Int {
+  if @has_runs { 1 } else { @block.size + 1 }
+}
+
 pub spec fn Level.calls_to_build(self) -> Int {
-  per_block = @block.calls_to_build + if @has_runs { 1 } else { @block.size + 1 }
+  per_block = @block.calls_to_build + @calls_per_total()
   elsewhere = @head.calls_to_build + @tail.calls_to_build + @totals.calls_to_build
   @in_runs() + @totals.size * per_block + elsewhere
 }
