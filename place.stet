@@ -17,17 +17,27 @@ pub fn Place.of_items(size: Size) -> Place {
 // Where one of the row's points is among the items.
 pub fn Place.position(self, point: Int) -> Int { @origin + point * @scale }
 
-pub fn Place.head(self, level: Level) -> Place { @part(0, level.head_offset()) }
+pub fn Place.head(self, level: Level) -> Place {
+  claim result.row() == @row().head(level)
+
+  @part(0, level.head_offset())
+}
 
 pub fn Place.block(self, level: Level, index: Int) -> Place {
+  claim result.row() == @row().block(level, index)
+
   @part(level.divider(index) + 1, level.block_offset(index))
 }
 
 pub fn Place.tail(self, level: Level) -> Place {
+  claim result.row() == @row().tail(level)
+
   @part(level.divider(level.blocks()) + 1, level.tail_offset())
 }
 
 pub fn Place.totals(self, level: Level) -> Place {
+  claim result.row() == @row().totals(level)
+
   Place {
     origin: @position(level.divider(0)),
     scale: @scale * level.width(),
@@ -53,3 +63,27 @@ pub spec fn Place.row(self) -> Row {
 }
 
 pub spec fn Row.position(self, point: Int) -> Int { @origin + point * @scale }
+
+pub spec fn Row.of_items(size: Int) -> Row { Row { origin: 0, scale: 1, units: 0, results: size } }
+
+pub spec fn Row.head(self, level: Level) -> Row { @part(0, level.in_runs() + level.totals.size) }
+
+pub spec fn Row.block(self, level: Level, index: Int) -> Row {
+  offset = level.in_runs() + level.totals.size + level.head.stored + index * level.block.stored
+  @part(level.point(index) + 1, offset)
+}
+
+pub spec fn Row.tail(self, level: Level) -> Row { @block(level, level.totals.size) }
+
+pub spec fn Row.totals(self, level: Level) -> Row {
+  Row {
+    origin: @position(level.point(0)),
+    scale: @scale * (level.block.size + 2),
+    units: @results + level.in_runs(),
+    results: @results + level.stored() - level.totals.stored,
+  }
+}
+
+spec fn Row.part(self, point: Int, offset: Int) -> Row {
+  Row { origin: @position(point), scale: @scale, units: @units + point, results: @results + offset }
+}

@@ -1,5 +1,6 @@
 // Finds the stored pieces that make up a range.
 
+import ./contents { is_level_result, is_unit, offers }
 import ./layout { Layout, Level, every_range_offset }
 import ./place { Place, Row }
 
@@ -20,6 +21,7 @@ pub fn route(layout: Layout, start: Int, end: Int) -> List<Leg> {
   require 0 <= start <= end <= layout.size
   claim covers(result, start, end)
   claim result.size <= layout.max_pieces
+  claim every leg in result { offers(layout, Row.of_items(layout.size), leg) }
 
   var legs = List<Leg>()
   cross(layout, Place.of_items(layout.size), start, end, edit legs)
@@ -31,6 +33,7 @@ fn cross(layout: Layout, place: Place, start: Int, end: Int, edit legs: List<Leg
   proved require 0 <= start <= end <= layout.size and place.scale > 0
   claim continues(old legs, legs, place.row(), start, end)
   claim legs.size <= old legs.size + layout.max_pieces
+  claim every leg in legs { (old legs).has(leg) or offers(layout, place.row(), leg) }
 
   match layout.shape {
     :bare => walk(place, start, end, edit legs)
@@ -43,6 +46,11 @@ fn cross_level(level: Level, place: Place, start: Int, end: Int, edit legs: List
   proved require 0 <= start <= end <= level.size() and place.scale > 0
   claim continues(old legs, legs, place.row(), start, end)
   claim legs.size <= old legs.size + level.most_pieces()
+  claim every leg in legs {
+    (old legs).has(leg)
+      or is_unit(place.row(), level.size(), leg)
+      or is_level_result(level, place.row(), leg)
+  }
 
   if end < level.divider(0) {
     return cross(level.head, place.head(level), start, end, edit legs)
@@ -83,9 +91,14 @@ fn last_divider_up_to(level: Level, point: Int) -> Int {
 
 // Goes between a point and the divider next to it, by that divider's run if it has one.
 fn reach(level: Level, place: Place, start: Int, end: Int, run: Int, edit legs: List<Leg>) {
-  proved require start <= end and place.scale > 0
+  proved require 0 <= start <= end and place.scale > 0
   claim continues(old legs, legs, place.row(), start, end)
   claim legs.size <= old legs.size + if level.has_runs { 1 } else { end - start }
+  claim every leg in legs {
+    (old legs).has(leg)
+      or is_step(place.row(), start, end, leg)
+      or (level.has_runs and is_jump(place.row(), start, end, run, leg))
+  }
 
   if level.has_runs {
     jump(place, start, end, run, edit legs)
@@ -96,9 +109,14 @@ fn reach(level: Level, place: Place, start: Int, end: Int, run: Int, edit legs: 
 
 // Takes one leg, from the run at this offset. A run doesn't repeat its first unit.
 fn jump(place: Place, start: Int, end: Int, run: Int, edit legs: List<Leg>) {
-  proved require start <= end and place.scale > 0
+  proved require 0 <= start <= end and place.scale > 0
   claim continues(old legs, legs, place.row(), start, end)
   claim legs.size <= old legs.size + 1
+  claim every leg in legs {
+    (old legs).has(leg)
+      or is_step(place.row(), start, end, leg)
+      or is_jump(place.row(), start, end, run, leg)
+  }
 
   if end - start < 2 { return walk(place, start, end, edit legs) }
   slot = place.results + run + end - start - 2
@@ -107,13 +125,15 @@ fn jump(place: Place, start: Int, end: Int, run: Int, edit legs: List<Leg>) {
 
 // Takes a leg for each unit.
 fn walk(place: Place, start: Int, end: Int, edit legs: List<Leg>) {
-  proved require start <= end and place.scale > 0
+  proved require 0 <= start <= end and place.scale > 0
   claim continues(old legs, legs, place.row(), start, end)
   claim legs.size == old legs.size + end - start
+  claim every leg in legs { (old legs).has(leg) or is_step(place.row(), start, end, leg) }
 
   for unit in start..end {
     invariant continues(old legs, legs, place.row(), start, unit)
     invariant legs.size == old legs.size + unit - start
+    invariant every leg in legs { (old legs).has(leg) or is_step(place.row(), start, end, leg) }
 
     slot = place.units + unit
     legs.push(Leg { start: place.position(unit), end: place.position(unit + 1), slot })
@@ -125,4 +145,15 @@ spec fn continues(before: [Leg], after: [Leg], row: Row, start: Int, end: Int) -
   every from: Int {
     if covers(before, from, row.position(start)) { covers(after, from, row.position(end)) }
   }
+}
+
+spec fn is_step(row: Row, start: Int, end: Int, leg: Leg) -> Bool {
+  is_unit(row, end, leg) and leg.slot >= row.units + start
+}
+
+spec fn is_jump(row: Row, start: Int, end: Int, run: Int, leg: Leg) -> Bool {
+  end - start >= 2
+    and leg.slot == row.results + run + end - start - 2
+    and leg.start == row.position(start)
+    and leg.end == row.position(end)
 }
