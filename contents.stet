@@ -27,9 +27,14 @@ pub spec fn is_level_result(level: Level, row: Row, leg: Leg) -> Bool {
   (level.has_runs and is_in_runs(level, row, blocks + 1, leg))
     or is_unit(row.totals(level), blocks, leg)
     or is_result(level.head, row.head(level), leg)
-    or (any block in 0..blocks { is_result(level.block, row.block(level, block), leg) })
+    or is_in_blocks(level, row, blocks, leg)
     or is_result(level.tail, row.tail(level), leg)
     or is_result(level.totals, row.totals(level), leg)
+}
+
+// Whether the leg is a result of one of the first few blocks.
+pub spec fn is_in_blocks(level: Level, row: Row, blocks: Int, leg: Leg) -> Bool {
+  any block in 0..blocks { is_result(level.block, row.block(level, block), leg) }
 }
 
 pub spec fn is_long_range(row: Row, size: Int, leg: Leg) -> Bool {

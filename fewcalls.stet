@@ -67,6 +67,7 @@ pub spec fn Plan.keeps_to(self, limit: Limit) -> Bool {
 pub type Ranges<T: Owned + Copy> { pub readonly plan: Plan, store: Store<T> }
   // The plan's count of stored results is exact.
   claim @store.values.size == @plan.size() + @plan.stored()
+  claim @store.items.size == @plan.size() and @store.holds(@plan.layout)
 
 pub data WrongSize { planned: Size, given: Size }
 
@@ -79,6 +80,7 @@ pub fn Ranges.new(take items: List<T>, take combine: fn(T, T) -> T, limit: Limit
     fails TooManyResults {
   claim fails == (limit == :calls(0) and old items.size > 1 << 32)
   claim if succeeds { result.plan.keeps_to(limit) }
+  claim if succeeds { result.is_of(old items, Operation.new(old combine)) }
 
   Ranges.of(Plan.new(items.size, limit), items, combine)
 }
@@ -90,7 +92,10 @@ pub fn Plan.build<T: Owned + Copy>(
   take combine: fn(T, T) -> T,
 ) -> Ranges<T> fails WrongSize {
   claim fails == (old items.size != @size())
-  claim if succeeds { identical(result.plan, self) }
+  claim if succeeds {
+    identical(result.plan, self) and result.is_of(old items, Operation.new(old combine))
+  }
+
   claim if succeeds { Operation.apply.calls.size == @calls_to_build() }
 
   if items.size != @size() { fail WrongSize { planned: @size(), given: items.size } }
@@ -122,6 +127,7 @@ BadRange is Shown {
 pub fn Ranges.summary(self, start: Int, end: Int) -> T fails BadRange {
   claim fails == not (0 <= start < end <= @plan.size())
   claim Operation.apply.calls.size <= @plan.max_calls()
+  claim if succeeds { @summarizes(result, start, end) }
 
   @store.join(@legs(start, end))
 }
@@ -132,6 +138,21 @@ pub data Piece<T> { start: Int, end: Int, summary: read T }
 // Lists the pieces that `summary` combines for this range, from left to right. It borrows their
 // values, and combines nothing.
 pub fn Ranges.pieces(self, start: Int, end: Int) -> List<Piece<T>> fails BadRange {
+  claim fails == not (0 <= start < end <= @plan.size())
+  claim Operation.apply never called
+  claim if succeeds { 1 <= result.size <= @plan.max_calls() + 1 }
+  claim if succeeds {
+    result[0].start == start and result[result.size - 1].end == end
+  }
+
+  claim if succeeds {
+    every index in 1..result.size { result[index - 1].end == result[index].start }
+  }
+
+  claim if succeeds {
+    every piece in result { @summarizes(piece.summary, piece.start, piece.end) }
+  }
+
   var pieces = List<Piece<T>>()
   for leg in @legs(start, end) {
     pieces.push(Piece { start: leg.start, end: leg.end, summary: @store.values[leg.slot] })
@@ -143,4 +164,15 @@ pub fn Ranges.pieces(self, start: Int, end: Int) -> List<Piece<T>> fails BadRang
 fn Ranges.legs(self, start: Int, end: Int) -> List<Leg> fails BadRange {
   if not (0 <= start < end <= @plan.size()) { fail BadRange { start, end, size: @plan.size() } }
   route(@plan.layout, start, end)
+}
+
+// If the combining function is associative, the value is what combining the items in start..end
+// from left to right gives.
+pub spec fn Ranges.summarizes(self, value: T, start: Int, end: Int) -> Bool {
+  @store.operation.summarizes(value, @items(), start, end)
+}
+
+// The sequence has these items, and combines them with this function.
+spec fn Ranges.is_of(self, items: [T], operation: Operation<T>) -> Bool {
+  identical(@items(), items) and identical(@store.operation, operation)
 }

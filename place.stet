@@ -64,6 +64,13 @@ pub spec fn Place.row(self) -> Row {
 
 pub spec fn Row.position(self, point: Int) -> Int { @origin + point * @scale }
 
+pub spec data Span { start: Int, end: Int }
+
+// The items between two of the row's points.
+pub spec fn Row.span(self, start: Int, end: Int) -> Span {
+  Span { start: @position(start), end: @position(end) }
+}
+
 pub spec fn Row.of_items(size: Int) -> Row { Row { origin: 0, scale: 1, units: 0, results: size } }
 
 pub spec fn Row.head(self, level: Level) -> Row { @part(0, level.in_runs() + level.totals.size) }
