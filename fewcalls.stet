@@ -67,7 +67,7 @@ pub spec fn Plan.keeps_to(self, limit: Limit) -> Bool {
 pub type Ranges<T: Owned + Copy> { pub readonly plan: Plan, store: Store<T> }
   // The plan's count of stored results is exact.
   claim @store.values.size == @plan.size() + @plan.stored()
-  claim @store.items.size == @plan.size() and @store.holds(@plan.layout)
+  claim @store.item_count == @plan.size() and @store.holds(@plan.layout)
 
 pub data WrongSize { planned: Size, given: Size }
 
@@ -107,7 +107,7 @@ fn Ranges.of(take plan: Plan, take items: List<T>, take combine: fn(T, T) -> T) 
   Ranges { plan, store }
 }
 
-pub fn Ranges.items(self) -> [T] { @store.values[..@plan.size()] }
+pub fn Ranges.items(self) -> [T] { @store.items() }
 
 // A range has to have at least one item, since there may be no identity to summarize none by.
 pub data BadRange { start: Int, end: Int, size: Size }
@@ -169,7 +169,7 @@ fn Ranges.legs(self, start: Int, end: Int) -> List<Leg> fails BadRange {
 // If the combining function is associative, the value is what combining the items in start..end
 // from left to right gives.
 pub spec fn Ranges.summarizes(self, value: T, start: Int, end: Int) -> Bool {
-  @store.operation.summarizes(value, @items(), start, end)
+  @store.summarizes(value, start, end)
 }
 
 // The sequence has these items, and combines them with this function.

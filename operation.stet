@@ -43,18 +43,19 @@ pub spec fn Operation.summarizes(self, value: T, items: [T], start: Int, end: In
     and if @is_associative() { identical(@fold(items, start, end), some(value)) }
 }
 
-// The summaries of two ranges that meet combine into the summary of both.
+// If the operation is associative, the summaries of two ranges that meet combine into that of both.
+pub spec fn Operation.joins_at(self, items: [T], start: Int, middle: Int, end: Int) -> Bool {
+  if not (@is_associative() and 0 <= start < middle < end <= items.size) { return true }
+  both = @combined(@fold(items, start, middle), @fold(items, middle, end))
+  identical(both, @fold(items, start, end))
+}
+
 pub proof fn Operation.folds_join(self, items: [T], start: Int, middle: Int, end: Int) {
-  require 0 <= start < middle < end <= items.size
   decreases end - middle
+  claim @joins_at(items, start, middle, end)
 
-  spec left = @fold(items, start, middle)
-  claim if @is_associative() {
-    identical(@combined(left, @fold(items, middle, end)), @fold(items, start, end))
-  }
-
-  if @is_associative() and end > middle + 1 {
+  if @is_associative() and 0 <= start < middle < end - 1 < items.size {
     @folds_join(items, start, middle, end - 1)
-    prove @regroups(left, @fold(items, middle, end - 1), items[end - 1])
+    prove @regroups(@fold(items, start, middle), @fold(items, middle, end - 1), items[end - 1])
   }
 }

@@ -8,16 +8,19 @@ import ./operation { Operation }
 import ./place { Place, Row, Span }
 import ./route { Leg, covers }
 
+// The claims here are all conditional, with no `proved require`. Each user's release would have to
+// prove one of those again, for its own type of item.
 pub type Store<T: Owned + Copy> {
   pub readonly values: List<T>,
+  pub readonly item_count: Size,
   pub readonly operation: Operation<T>,
-  pub readonly items: ProofOnly<List<T>>,
-  pub readonly spans: ProofOnly<List<Span>>,  // These say which items each value covers.
-}
+  spans: ProofOnly<List<Span?>>,  // These say which items each value covers, if it's a range.
+} where item_count <= values.size
   claim @spans.size == @values.size
-  claim @items.size <= @values.size and identical(@values[..@items.size], @items)
-  claim every slot, span in @spans {
-    @operation.summarizes(@values[slot], @items, span.start, span.end)
+  claim every slot, known in @spans {
+    if known is some(span) {
+      @operation.summarizes(@values[slot], @values[..@item_count], span.start, span.end)
+    }
   }
   claim every method { @extends(old self) }
 
@@ -25,14 +28,16 @@ pub fn Store.new(layout: Layout, take items: List<T>, take operation: Operation<
   require items.size == layout.size
   claim result.values.size == layout.size + layout.stored
   claim Operation.apply.calls.size == layout.calls_to_build
-  claim identical(result.items, old items) and identical(result.operation, old operation)
+  claim identical(result.items(), old items) and identical(result.operation, old operation)
   claim result.holds(layout)
 
   var store = Store {
-    items: proof_only(items),
-    spans: proof_only(range_list(0, items.size).map(start => Span { start, end: start + 1 })),
     values: items,
+    item_count: layout.size,
     operation,
+    spans: proof_only(
+      range_list(0, layout.size).map(start => some(Span { start, end: start + 1 }))
+    ),
   }
 
   store.values.reserve(layout.stored)
@@ -40,22 +45,24 @@ pub fn Store.new(layout: Layout, take items: List<T>, take operation: Operation<
   store
 }
 
+pub fn Store.items(self) -> [T] { @values[..@item_count] }
+
 // Combines the legs' values from left to right.
 pub fn Store.join(self, legs: [Leg]) -> T {
   require legs.size > 0
   spec start = legs[0].start
   spec end = legs[legs.size - 1].end
-  proved require covers(legs, start, end) and every leg in legs { @has(leg) }
+  spec is_route = covers(legs, start, end) and every leg in legs { @has(leg) }
   claim Operation.apply.calls.size == legs.size - 1
-  claim @summarizes(result, start, end)
+  claim if is_route { @summarizes(result, start, end) }
 
   if legs.size == 1 { return @values[legs[0].slot] }
-  proof @operation.folds_join(@items, start, legs[1].start, legs[1].end)
+  proof @operation.folds_join(@items(), start, legs[1].start, legs[1].end)
   var summary = @operation.apply(@values[legs[0].slot], @values[legs[1].slot])
   for index in 2..legs.size {
-    invariant @summarizes(summary, start, legs[index - 1].end)
+    invariant if is_route { @summarizes(summary, start, legs[index - 1].end) }
 
-    proof @operation.folds_join(@items, start, legs[index].start, legs[index].end)
+    proof @operation.folds_join(@items(), start, legs[index].start, legs[index].end)
     summary = @operation.apply(summary, @values[legs[index].slot])
   }
 
@@ -65,12 +72,10 @@ pub fn Store.join(self, legs: [Leg]) -> T {
 // Adds a row's results, in the order that its layout keeps them.
 fn Store.fill(edit self, layout: Layout, place: Place) {
   spec row = place.row()
-  proved require @has_units(row, layout.size) and @values.size == row.results
+  spec is_ready = (old self).is_ready(row, layout.size, row.results)
   claim @values.size == old @values.size + layout.stored
   claim Operation.apply.calls.size == layout.calls_to_build
-  claim every leg: Leg {
-    if contents.is_result(layout, row, leg) { @has(leg) }
-  }
+  claim if is_ready { @has_results(layout, row) }
 
   match layout.shape {
     :bare => {}
@@ -81,20 +86,16 @@ fn Store.fill(edit self, layout: Layout, place: Place) {
 
 fn Store.add_every_range(edit self, place: Place, size: Size) {
   spec row = place.row()
-  proved require @has_units(row, size) and @values.size == row.results
+  spec is_ready = (old self).is_ready(row, size, row.results)
   claim @values.size == old @values.size + long_ranges(size)
   claim Operation.apply.calls.size == long_ranges(size)
-  claim every leg: Leg {
-    if contents.is_long_range(row, size, leg) { @has(leg) }
-  }
+  claim if is_ready { @has_long_ranges(row, size) }
 
   for last in 0..size {
     invariant @values.size == old @values.size + long_ranges(last)
     invariant Operation.apply.calls.size == long_ranges(last)
     invariant @extends(old self)
-    invariant every leg: Leg {
-      if contents.is_long_range(row, last, leg) { @has(leg) }
-    }
+    invariant if is_ready { @has_long_ranges(row, last) }
 
     @add_leftward_run(place, last + 1, last)
   }
@@ -102,12 +103,10 @@ fn Store.add_every_range(edit self, place: Place, size: Size) {
 
 fn Store.fill_level(edit self, level: Level, place: Place) {
   spec row = place.row()
-  proved require @has_units(row, level.size()) and @values.size == row.results
+  spec is_ready = (old self).is_ready(row, level.size(), row.results)
   claim @values.size == old @values.size + level.stored()
   claim Operation.apply.calls.size == level.calls_to_build()
-  claim every leg: Leg {
-    if contents.is_level_result(level, row, leg) { @has(leg) }
-  }
+  claim if is_ready { @has_level(level, row) }
 
   if level.has_runs { @add_runs(level, place) }
   @add_totals(level, place)
@@ -115,43 +114,51 @@ fn Store.fill_level(edit self, level: Level, place: Place) {
   @fill_blocks(level, place)
   @fill(level.tail, place.tail(level))
   @fill(level.totals, place.totals(level))
+
+  // Each part is still here. Taking them one at a time keeps the search short.
+  prove if is_ready and level.has_runs { @has_runs(level, row, level.totals.size + 1) }
+  prove if is_ready { @has_units(row.totals(level), level.totals.size) }
+  prove if is_ready { @has_results(level.head, row.head(level)) }
+  prove if is_ready { @has_blocks(level, row, level.totals.size) }
+  prove if is_ready { @has_results(level.tail, row.tail(level)) }
+  prove if is_ready { @has_results(level.totals, row.totals(level)) }
 }
 
 fn Store.fill_blocks(edit self, level: Level, place: Place) {
   spec row = place.row()
-  proved require @has_units(row, level.size()) and @values.size == row.block(level, 0).results
+  spec is_ready = (old self).is_ready(row, level.size(), row.block(level, 0).results)
   claim @values.size == old @values.size + level.totals.size * level.block.stored
   claim Operation.apply.calls.size == level.totals.size * level.block.calls_to_build
-  claim every leg: Leg {
-    if contents.is_in_blocks(level, row, level.totals.size, leg) { @has(leg) }
-  }
+  claim if is_ready { @has_blocks(level, row, level.totals.size) }
 
   for block in 0..level.blocks() {
     invariant @values.size == old @values.size + block * level.block.stored
     invariant Operation.apply.calls.size == block * level.block.calls_to_build
     invariant @extends(old self)
-    invariant every leg: Leg {
-      if contents.is_in_blocks(level, row, block, leg) { @has(leg) }
-    }
+    invariant if is_ready { @has_blocks(level, row, block) }
 
     @fill(level.block, place.block(level, block))
   }
 }
 
 fn Store.add_runs(edit self, level: Level, place: Place) {
+  require level.has_runs
   spec row = place.row()
-  proved require level.has_runs and @has_units(row, level.size()) and @values.size == row.results
+  spec is_ready = (old self).is_ready(row, level.size(), row.results)
   claim @values.size == old @values.size + level.in_runs()
   claim Operation.apply.calls.size == level.in_runs()
-  claim @has_runs(level, row, level.totals.size + 1)
-  claim @has_longest_runs(level, row, level.totals.size)
+  claim if is_ready { @has_runs(level, row, level.totals.size + 1) }
+  claim if is_ready { @has_longest_runs(level, row, level.totals.size) }
 
   for divider in 0..level.blocks() + 1 {
     spec added = if divider > level.totals.size { level.in_runs() } else { level.leftward(divider) }
 
     invariant @values.size == old @values.size + added and Operation.apply.calls.size == added
-    invariant @extends(old self) and @has_runs(level, row, divider)
-    invariant @has_longest_runs(level, row, min(divider, level.totals.size))
+    invariant @extends(old self)
+    invariant if is_ready { @has_runs(level, row, divider) }
+    invariant if is_ready {
+      @has_longest_runs(level, row, min(divider, level.totals.size))
+    }
 
     @add_leftward_run(place, level.divider(divider), level.size_before(divider))
     @add_rightward_run(place, level.divider(divider), level.size_after(divider))
@@ -159,22 +166,18 @@ fn Store.add_runs(edit self, level: Level, place: Place) {
 }
 
 // Adds this many results that end at a point, each a unit longer than the last.
-fn Store.add_leftward_run(edit self, place: Place, end: Int, count: Int) {
+fn Store.add_leftward_run(edit self, place: Place, end: Int, count: Size) {
   spec row = place.row()
-  spec offset = old @values.size - row.results
-  proved require 0 <= count < end and @has_units(row, end)
+  spec is_ready = count < end and (old self).has_units(row, end)
   claim @values.size == old @values.size + count
   claim Operation.apply.calls.size == count
-  claim every leg: Leg {
-    if contents.is_in_leftward_run(row, end, count, offset, leg) { @has(leg) }
-  }
+  claim if is_ready { @has_leftward_run(row, end, count, old @values.size) }
 
   var shorter = place.units + end - 1
   for done in 0..count {
-    invariant @extends(old self) and @has_span(shorter, row.span(end - 1 - done, end))
-    invariant every index in 0..done {
-      @has_span(old @values.size + index, row.span(end - 2 - index, end))
-    }
+    invariant @extends(old self)
+    invariant if is_ready { @has_span(shorter, row.span(end - 1 - done, end)) }
+    invariant if is_ready { @has_leftward_run(row, end, done, old @values.size) }
 
     @add(place.units + end - 2 - done, shorter)
     shorter = @values.size - 1
@@ -182,23 +185,18 @@ fn Store.add_leftward_run(edit self, place: Place, end: Int, count: Int) {
 }
 
 // Adds this many results that start at a point, each a unit longer than the last.
-fn Store.add_rightward_run(edit self, place: Place, start: Int, count: Int) {
+fn Store.add_rightward_run(edit self, place: Place, start: Int, count: Size) {
   spec row = place.row()
-  spec offset = old @values.size - row.results
-  proved require start >= 0 and count >= 0 and @has_units(row, start + count + 1)
+  spec is_ready = start >= 0 and (old self).has_units(row, start + count + 1)
   claim @values.size == old @values.size + count
-  claim count == 0 or @has_span(@values.size - 1, row.span(start, start + count + 1))
   claim Operation.apply.calls.size == count
-  claim every leg: Leg {
-    if contents.is_in_rightward_run(row, start, count, offset, leg) { @has(leg) }
-  }
+  claim if is_ready { @has_rightward_run(row, start, count, old @values.size) }
 
   var shorter = place.units + start
   for done in 0..count {
-    invariant @extends(old self) and @has_span(shorter, row.span(start, start + 1 + done))
-    invariant every index in 0..done {
-      @has_span(old @values.size + index, row.span(start, start + 2 + index))
-    }
+    invariant @extends(old self)
+    invariant if is_ready { @has_span(shorter, row.span(start, start + 1 + done)) }
+    invariant if is_ready { @has_rightward_run(row, start, done, old @values.size) }
 
     @add(shorter, place.units + start + 1 + done)
     shorter = @values.size - 1
@@ -207,77 +205,88 @@ fn Store.add_rightward_run(edit self, place: Place, start: Int, count: Int) {
 
 fn Store.add_totals(edit self, level: Level, place: Place) {
   spec row = place.row()
-  proved require @has_units(row, level.size()) and @values.size == row.totals(level).units
-  proved require @has_longest_runs(level, row, level.totals.size)
+  spec is_ready = (old self).is_ready(row, level.size(), row.totals(level).units)
+    and (old self).has_longest_runs(level, row, level.totals.size)
   claim @values.size == old @values.size + level.totals.size
   claim Operation.apply.calls.size == level.totals.size * level.calls_per_total()
-  claim @has_units(row.totals(level), level.totals.size)
+  claim if is_ready { @has_units(row.totals(level), level.totals.size) }
 
   for block in 0..level.blocks() {
     invariant Operation.apply.calls.size == block * level.calls_per_total()
-    invariant @extends(old self) and @has_units(row.totals(level), block)
+    invariant @extends(old self)
+    invariant if is_ready { @has_units(row.totals(level), block) }
 
     @add_total(level, place, block)
   }
 }
 
-fn Store.add_total(edit self, level: Level, place: Place, block: Int) {
+fn Store.add_total(edit self, level: Level, place: Place, block: Size) {
   spec row = place.row()
-  proved require 0 <= block < level.totals.size and @has_units(row, level.size())
-  proved require @has_longest_runs(level, row, level.totals.size)
-  claim @spans == old @spans + [row.span(level.point(block), level.point(block + 1))]
+  spec start = level.point(block)
+  spec end = level.point(block + 1)
+  spec is_ready = block < level.totals.size
+    and (old self).has_units(row, level.size())
+    and (old self).has_longest_runs(level, row, level.totals.size)
+  claim @values.size == old @values.size + 1
   claim Operation.apply.calls.size == level.calls_per_total()
+  claim if is_ready { @has_span(old @values.size, row.span(start, end)) }
 
   first = place.units + level.divider(block)
   last = first + level.width() - 1
-  prove 0 <= level.point(block) and level.point(block + 1) < level.size()
+  prove if is_ready { 0 <= start and end < level.size() }
+  prove if is_ready {
+    @has_span(first, row.span(start, start + 1)) and @has_span(last, row.span(end - 1, end))
+  }
+
   if level.has_runs and level.block.size > 0 {
     longest = place.results + level.rightward_offset(block) + level.block.size - 1
-    prove @has_span(longest, row.span(level.point(block), level.point(block + 1) - 1))
-    prove @has_span(last, row.span(level.point(block + 1) - 1, level.point(block + 1)))
+    prove if is_ready { @has_span(longest, row.span(start, end - 1)) }
     @add(longest, last)
   } else {
+    proof if is_ready { @units_join(row, level.size(), start, end) }
     @add_fold(first, last)
   }
 }
 
 // Adds the result of combining the values in the slots from first to last.
 fn Store.add_fold(edit self, first: Int, last: Int) {
-  proved require 0 <= first < last < @values.size
-  proved require every slot in first..last { @spans[slot].end == @spans[slot + 1].start }
-  spec span = Span { start: (old @spans)[first].start, end: (old @spans)[last].end }
+  require 0 <= first < last < @values.size
+  spec span = joined(old @spans, first, last)
   claim @spans == old @spans + [span]
   claim Operation.apply.calls.size == last - first
 
-  proof @operation.folds_join(@items, span.start, @spans[first].end, @spans[first + 1].end)
+  proof @joins(@spans[first], @spans[first + 1])
   var total = @operation.apply(@values[first], @values[first + 1])
   for slot in first + 2..last + 1 {
-    invariant @summarizes(total, span.start, @spans[slot - 1].end)
+    invariant if joined(@spans, first, slot - 1) is some(so_far) {
+      @summarizes(total, so_far.start, so_far.end)
+    }
 
-    proof @operation.folds_join(@items, span.start, @spans[slot].start, @spans[slot].end)
+    proof @joins(joined(@spans, first, slot - 1), @spans[slot])
     total = @operation.apply(total, @values[slot])
   }
 
+  spans: ProofOnly<List<Span?>> = proof_only(@spans + [span])
   @values.push(total)
-  @spans = proof_only(@spans + [span])
+  @spans = spans
 }
 
 // Adds the result of combining the values in two slots.
 fn Store.add(edit self, left: Int, right: Int) {
-  proved require 0 <= left < @values.size and 0 <= right < @values.size
-  proved require @spans[left].end == @spans[right].start
-  spec span = Span { start: (old @spans)[left].start, end: (old @spans)[right].end }
+  require 0 <= left < @values.size and 0 <= right < @values.size
+  spec span = meet((old @spans)[left], (old @spans)[right])
   claim @spans == old @spans + [span]
   claim Operation.apply.calls.size == 1
 
-  proof @operation.folds_join(@items, span.start, @spans[left].end, span.end)
+  proof @joins(@spans[left], @spans[right])
+  spans: ProofOnly<List<Span?>> = proof_only(@spans + [span])
   @values.push(@operation.apply(@values[left], @values[right]))
-  @spans = proof_only(@spans + [span])
+  @spans = spans
 }
 
 // The value is what combining the items in start..end from left to right gives.
 pub spec fn Store.summarizes(self, value: T, start: Int, end: Int) -> Bool {
-  @operation.summarizes(value, @items, start, end)
+  @operation.summarizes(value, @items(), start, end)
 }
 
 // Every leg that the layout offers is here.

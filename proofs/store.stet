@@ -1,11 +1,12 @@
-// The terms that the store's helpers are proved with.
+// The terms and lemmas that the store's helpers are proved with.
 
 part of store
 
 // Values have only been added.
 spec fn Store.extends(self, before: Store<T>) -> Bool {
   before.spans.is_prefix_of(@spans)
-    and identical(@items, before.items)
+    and @item_count == before.item_count
+    and identical(@items(), before.items())
     and identical(@operation, before.operation)
 }
 
@@ -22,6 +23,43 @@ spec fn Store.has_units(self, row: Row, count: Int) -> Bool {
     }
 }
 
+// The row's units are here, and the next value goes in this slot.
+spec fn Store.is_ready(self, row: Row, size: Int, slot: Int) -> Bool {
+  @has_units(row, size) and @values.size == slot
+}
+
+spec fn Store.has_results(self, layout: Layout, row: Row) -> Bool {
+  every leg: Leg {
+    if contents.is_result(layout, row, leg) { @has(leg) }
+  }
+}
+
+spec fn Store.has_long_ranges(self, row: Row, size: Int) -> Bool {
+  every leg: Leg {
+    if contents.is_long_range(row, size, leg) { @has(leg) }
+  }
+}
+
+spec fn Store.has_level(self, level: Level, row: Row) -> Bool {
+  every leg: Leg {
+    if contents.is_level_result(level, row, leg) { @has(leg) }
+  }
+}
+
+spec fn Store.has_blocks(self, level: Level, row: Row, blocks: Int) -> Bool {
+  every leg: Leg {
+    if contents.is_in_blocks(level, row, blocks, leg) { @has(leg) }
+  }
+}
+
+spec fn Store.has_leftward_run(self, row: Row, end: Int, count: Int, first: Int) -> Bool {
+  every slot in first..first + count { @has_span(slot, row.span(end - 2 - (slot - first), end)) }
+}
+
+spec fn Store.has_rightward_run(self, row: Row, start: Int, count: Int, first: Int) -> Bool {
+  every slot in first..first + count { @has_span(slot, row.span(start, start + 2 + slot - first)) }
+}
+
 // The runs of the level's first few dividers are here.
 spec fn Store.has_runs(self, level: Level, row: Row, dividers: Int) -> Bool {
   every leg: Leg {
@@ -36,4 +74,38 @@ spec fn Store.has_longest_runs(self, level: Level, row: Row, blocks: Int) -> Boo
     slot = row.results + level.rightward(block) + level.block.size - 1
     @has_span(slot, row.span(level.point(block), level.point(block + 1) - 1))
   }
+}
+
+// The range that two make together, if the second starts where the first ends.
+spec fn meet(left: Span?, right: Span?) -> Span? {
+  if left is some(a) and right is some(b) and a.end == b.start {
+    return Span { start: a.start, end: b.end }
+  }
+
+  none
+}
+
+// The range that the spans from first to last make together, if each meets the next.
+spec fn joined(spans: [Span?], first: Int, last: Int) -> Span? {
+  require 0 <= first <= last < spans.size
+  decreases last - first
+
+  if first == last { spans[first] } else { meet(joined(spans, first, last - 1), spans[last]) }
+}
+
+proof fn Store.joins(self, left: Span?, right: Span?) {
+  claim if left is some(a) and right is some(b) {
+    @operation.joins_at(@items(), a.start, a.end, b.end)
+  }
+
+  if left is some(a) and right is some(b) { @operation.folds_join(@items(), a.start, a.end, b.end) }
+}
+
+// A row's units meet one another.
+proof fn Store.units_join(self, row: Row, size: Int, start: Int, end: Int) {
+  require @has_units(row, size), 0 <= start < end <= size
+  decreases end - start
+  claim joined(@spans, row.units + start, row.units + end - 1) == row.span(start, end)
+
+  if end > start + 1 { @units_join(row, size, start, end - 1) }
 }
