@@ -23,7 +23,9 @@ pub fn highest(items: [Int], limit: Limit, start: Int, end: Int) -> Int {
   claim if succeeds { is_highest(result, items, start, end) }
 
   ranges = Ranges<Int>.new(items, higher, limit)
-  proof higher_is_associative(taking_higher())
+
+  // This is the condition that the package's claims have.
+  prove taking_higher().is_associative()
   summary = ranges.summary(start, end)
   proof fold_is_highest(taking_higher(), items, start, end)
   summary
@@ -37,11 +39,6 @@ spec fn is_highest(value: Int, items: [Int], start: Int, end: Int) -> Bool {
   0 <= start < end <= items.size
     and (every at in start..end { items[at] <= value })
     and any at in start..end { items[at] == value }
-}
-
-proof fn higher_is_associative(operation: Operation<Int>) {
-  require identical(operation, taking_higher())
-  claim operation.is_associative()
 }
 
 proof fn fold_is_highest(operation: Operation<Int>, items: [Int], start: Int, end: Int) {

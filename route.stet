@@ -131,10 +131,6 @@ fn walk(place: Place, start: Int, end: Int, edit legs: List<Leg>) {
   claim every leg in legs { (old legs).has(leg) or is_step(place.row(), start, end, leg) }
 
   for unit in start..end {
-    invariant continues(old legs, legs, place.row(), start, unit)
-    invariant legs.size == old legs.size + unit - start
-    invariant every leg in legs { (old legs).has(leg) or is_step(place.row(), start, end, leg) }
-
     slot = place.units + unit
     legs.push(Leg { start: place.position(unit), end: place.position(unit + 1), slot })
   }

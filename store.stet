@@ -92,10 +92,7 @@ fn Store.add_every_range(edit self, place: Place, size: Size) {
   claim if is_ready { @has_long_ranges(row, size) }
 
   for last in 0..size {
-    invariant @values.size == old @values.size + long_ranges(last)
     invariant Operation.apply.calls.size == long_ranges(last)
-    invariant @extends(old self)
-    invariant if is_ready { @has_long_ranges(row, last) }
 
     @add_leftward_run(place, last + 1, last)
   }
@@ -132,8 +129,9 @@ fn Store.fill_blocks(edit self, level: Level, place: Place) {
   claim if is_ready { @has_blocks(level, row, level.totals.size) }
 
   for block in 0..level.blocks() {
-    invariant @values.size == old @values.size + block * level.block.stored
+    // The prover can find the other three from this first one, but only by a long search.
     invariant Operation.apply.calls.size == block * level.block.calls_to_build
+    invariant @values.size == old @values.size + block * level.block.stored
     invariant @extends(old self)
     invariant if is_ready { @has_blocks(level, row, block) }
 
@@ -233,14 +231,12 @@ fn Store.add_total(edit self, level: Level, place: Place, block: Size) {
 
   first = place.units + level.divider(block)
   last = first + level.width() - 1
-  prove if is_ready { 0 <= start and end < level.size() }
   prove if is_ready {
     @has_span(first, row.span(start, start + 1)) and @has_span(last, row.span(end - 1, end))
   }
 
   if level.has_runs and level.block.size > 0 {
     longest = place.results + level.rightward_offset(block) + level.block.size - 1
-    prove if is_ready { @has_span(longest, row.span(start, end - 1)) }
     @add(longest, last)
   } else {
     proof if is_ready { @units_join(row, level.size(), start, end) }
