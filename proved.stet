@@ -1,18 +1,13 @@
 // This file is only here for its proofs, and the package's users can't import it.
 
-import ./fewcalls { Limit, Ranges }
+import ./fewcalls { Limit, Plan, Ranges }
 import ./operation { Operation }
 
 // Generic code is proved for the types that it's given. This gives it one that owns memory, with
 // any combining function.
-pub fn summarize_texts(
-  take items: List<Text>,
-  take combine: fn(Text, Text) -> Text,
-  limit: Limit,
-  start: Int,
-  end: Int,
-) -> Text {
-  Ranges.new(items, combine, limit).summary(start, end)
+pub fn use_texts(take items: List<Text>, take combine: fn(Text, Text) -> Text, limit: Limit) {
+  _ = Ranges.new(items, combine, limit).summary(0, items.size)
+  _ = Plan.new(items.size, limit).build(items, combine).pieces(0, items.size).size
 }
 
 // The summary of a range never comes from an item outside it, and never overlooks one inside it.
