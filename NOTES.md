@@ -10,3 +10,9 @@
 3. I'm told exactly how many results will be stored, before anything is combined.
 4. If I limit the stored results, no more than that are stored.
 5. The pieces that are listed for a range are the ones that its query uses, and they cover it in order, with no gap and no overlap.
+
+## Other rules
+- A limit on calls is a ceiling. A plan may need fewer, as when there are few items.
+- A sequence may be empty. It then has no range to ask about.
+- A range of one piece costs no calls, and its summary is a copy of that piece.
+- A build that needs more memory than there is ends the program, so look at `plan.stored()` first.

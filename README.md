@@ -1,2 +1,70 @@
 # fewcalls
-A frozen sequence that answers any range summary with at most a chosen number of combining calls.
+A frozen sequence that gives the summary of any range in at most a chosen number of combining calls. It's for operations that are costly and can't be undone, such as multiplying matrices or merging large summaries. The combining function has to be associative. It needs no inverse and no identity, and its order may matter.
+
+Add it to a Stet project with `stet add PATH/TO/THIS/FOLDER me/fewcalls`.
+
+```stet
+import me/fewcalls { Plan }
+
+fn then(left: Text, right: Text) -> Text { left + right }
+
+fn main() {
+  items: List<Text> = ["a", "b", "c", "d", "e", "f"]
+
+  // Nothing is combined yet, so you can see the cost first.
+  plan = Plan.new(items.size, :calls(1))
+  Console.print("{plan.stored()} stored results")  // 4 stored results
+
+  letters = plan.build(items, then)
+  Console.print(letters.summary(1, 5))  // bcde
+  for piece in letters.pieces(1, 5) {
+    Console.print("{piece.start}..{piece.end} is {piece.summary}")  // 1..3 is bc, 3..5 is de
+  }
+}
+```
+demo/main.stet is a longer program, which multiplies matrices.
+
+| Call | What it does |
+|-|-|
+| `Plan.new(size, :calls(n))` | Plans for at most n calls a query, with the least storage that it can find. |
+| `Plan.new(size, :stored(n))` | Plans for at most n stored results, with the fewest calls that it can find. |
+| `plan.stored()` | Exactly how many results will be stored, besides the items. |
+| `plan.max_calls()` | No query makes more combining calls than this. |
+| `plan.calls_to_build()` | Exactly how many combining calls building will make. |
+| `plan.build(items, combine)` | Makes the `Ranges`. It fails with `WrongSize` unless there are `plan.size()` items. |
+| `Ranges.new(items, combine, limit)` | Plans and builds in one step. |
+| `ranges.summary(start, end)` | The summary of the items from start up to, but not including, end. |
+| `ranges.pieces(start, end)` | The items and stored results that `summary` combines, in order. It borrows them, and combines nothing. |
+| `ranges.items()`, `ranges.plan` | The items, and the plan that it was built by. |
+
+- `summary` and `pieces` fail with `BadRange` if the range is empty, backward or outside the items.
+- `combine` is kept, so it's a named function, which may have some arguments filled in, as in `multiply(_, _, modulus)`. It can't fail or use ports.
+- Float arithmetic is only nearly associative, so its summaries may round differently than a left-to-right loop does.
+- Planning is quick for any sequence that fits in memory, but can take seconds or minutes from about 2^40 items.
+- Every limit can be met, except `:calls(0)` for over 2^32 items. That has more results than an Int can count, and fails with `TooManyResults`.
+
+## What it costs
+The builder picks evenly spaced dividing points, and stores the summaries that run outward from each. It then does the same inside the blocks between them, and for the row of the blocks' totals. With calls to spare, a level keeps only its totals. It tries many spacings on each level, and keeps the smallest. For a million items:
+
+| Calls a query | 0 | 1 | 2 | 3 | 4 | 8 | 30 | 1,000 |
+|-|-:|-:|-:|-:|-:|-:|-:|-:|
+| Stored results for each item | 500,000 | 17.0 | 6.0 | 3.2 | 2.4 | 1.1 | 0.16 | 0.002 |
+
+Planning that many takes under 20 ms. Besides your own function's time, building takes some tens of nanoseconds a result, and a query of a few calls takes under a microsecond.
+
+## What's proved
+These hold for every call that returns.
+- If the combining function is associative, a summary is what combining the range's items from left to right gives, each one once.
+- No query makes more calls than `max_calls()`, and a plan keeps to the limit that you gave it.
+- Planning combines nothing. Building then stores exactly `stored()` results, in exactly `calls_to_build()` calls.
+- A range's pieces cover it in order, with no gap or overlap. There are at most `max_calls() + 1`, and if the function is associative, each holds its own range's summary.
+- A call fails just in the cases that are listed above.
+
+The code is the same for every type of item. The proofs are checked for Int and Text with any combining function, and for the demo's matrices.
+
+These are only tested:
+- `pieces` lists the very pieces that `summary` combines.
+- The storage is small, allowing more calls never stores more, and a limit on storage gets the fewest calls that any limit on calls would fit in it. The storage isn't always the least possible.
+- The package's own code doesn't panic. Its indexes and sums are checked at run time.
+
+Nothing checks that your function is associative. For the proofs, that includes its panics: if one way to group three values overflows, so does the other.
