@@ -80,7 +80,9 @@ pub fn Ranges.new(take items: List<T>, take combine: fn(T, T) -> T, limit: Limit
     fails TooManyResults {
   claim fails == (limit == :calls(0) and old items.size > 1 << 32)
   claim if succeeds { result.plan.keeps_to(limit) }
+  claim if succeeds { identical(result.plan, Plan.new(old items.size, limit)) }
   claim if succeeds { result.is_of(old items, Operation.new(old combine)) }
+  claim Operation.apply.calls.size == if succeeds { result.plan.calls_to_build() } else { 0 }
 
   Ranges.of(Plan.new(items.size, limit), items, combine)
 }
@@ -96,7 +98,7 @@ pub fn Plan.build<T: Owned + Copy>(
     identical(result.plan, self) and result.is_of(old items, Operation.new(old combine))
   }
 
-  claim if succeeds { Operation.apply.calls.size == @calls_to_build() }
+  claim Operation.apply.calls.size == if succeeds { @calls_to_build() } else { 0 }
 
   if items.size != @size() { fail WrongSize { planned: @size(), given: items.size } }
   Ranges.of(self, items, combine)
