@@ -1,0 +1,75 @@
+#!/bin/sh
+# Adds the package to a new project, as the README says to, and releases and runs a program there.
+# A release checks the package's generic code again for the program's own types, so it can fail even
+# though the package's own checks pass.
+set -eu
+
+package=$PWD
+project=$(mktemp -d)
+trap 'rm -rf "$project"' EXIT
+cd "$project"
+
+stet new . tool empty
+stet add "$package" me/fewcalls
+
+# The README's example comes first, followed by types of item that the package never uses itself.
+sed -n '/^```stet$/,/^```$/p' "$package/README.md" |
+  sed '/^```/d; s/^fn main()/pub fn run()/' > src/example.stet
+
+cat > src/main.stet <<'END'
+import ./example
+import me/fewcalls { BadRange, Ranges }
+
+data Matrix { a: F64, b: F64, c: F64, d: F64 }
+
+fn multiply(x: Matrix, y: Matrix) -> Matrix {
+  Matrix {
+    a: x.a * y.a + x.b * y.c,
+    b: x.a * y.b + x.b * y.d,
+    c: x.c * y.a + x.d * y.c,
+    d: x.c * y.b + x.d * y.d,
+  }
+}
+
+fn merge(left: Map<Text, Int>, right: Map<Text, Int>) -> Map<Text, Int> {
+  var merged = copy left
+  for word, count in right { merged.get_or_insert(word, 0) += count }
+  merged
+}
+
+fn add_modulo(left: Int, right: Int, modulus: Int) -> Int { (left + right) % modulus }
+
+fn main() {
+  example.run()
+
+  steps = List.filled(40, Matrix { a: 1.0, b: 1.0, c: 1.0, d: 0.0 })
+  Console.print("Fibonacci {Ranges.new(steps, multiply, :calls(2)).summary(5, 35).b}")
+
+  words = "to be or not to be".words().map(word => Map<Text, Int>.of_pairs([(word, 1)]))
+  counts = Ranges.new(words, merge, :stored(3))
+  for word, count in counts.summary(1, 6) { Console.print("{word} {count}") }
+  Console.print("{counts.pieces(2, 3).size} piece of {counts.items().size} items")
+
+  clock = Ranges<Int>.new([9, 5, 11], add_modulo(_, _, 12), :calls(0))
+  Console.print("{clock.summary(0, 3)} o'clock")
+  _ = clock.summary(1, 4) catch BadRange(problem) { Console.print("{problem}") }
+}
+END
+
+stet release
+out/main > printed
+
+diff - printed <<'END'
+4 stored results
+bcde
+1..3 is bc
+3..5 is de
+Fibonacci 832040
+be 2
+or 1
+not 1
+to 1
+1 piece of 6 items
+1 o'clock
+the range 1..4 isn't inside 0..3
+END
