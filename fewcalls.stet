@@ -168,10 +168,22 @@ fn Ranges.legs(self, start: Int, end: Int) -> List<Leg> fails BadRange {
   route(@plan.layout, start, end)
 }
 
-// If the combining function is associative, the value is what combining the items in start..end
-// from left to right gives.
+// Whatever the combining function is, the value is what the items in start..end give under some way
+// of bracketing them. If it's associative, that's what combining them from left to right gives.
 pub spec fn Ranges.summarizes(self, value: T, start: Int, end: Int) -> Bool {
-  @store.summarizes(value, start, end)
+  operation = @store.operation
+  operation.groups(value, @items(), start, end)
+    and if operation.is_associative() {
+      identical(operation.fold(@items(), start, end), some(value))
+    }
+}
+
+// Every grouping is a summary.
+proof fn Ranges.groups_summarize(self, value: T, start: Int, end: Int) {
+  about @summarizes(value, start, end)
+  claim if @store.groups(value, start, end) { @summarizes(value, start, end) }
+
+  @store.operation.groups_fold(value, @items(), start, end)
 }
 
 // The sequence has these items, and combines them with this function.

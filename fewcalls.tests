@@ -83,6 +83,20 @@ test "joining with a separator works, though it has no identity" {
   expect words.items() == ["a", "b", "", "d", "e"]
 }
 
+// This is as far from associative as a function can be, since its result shows every call.
+fn bracket(left: Text, right: Text) -> Text { "({left} {right})" }
+
+test "a function that isn't associative still gets each item once, and in order" {
+  names = numbers(0, 45).map(number => "{number}")
+  ranges = Ranges.new(names, bracket, :calls(each(0, 1, 2, 3, 5, 8, 44)))
+  for end in 1..=names.size {
+    for start in 0..end {
+      summary = ranges.summary(start, end)
+      expect summary.replace("(", "").replace(")", "") == names[start..end].join(" ")
+    }
+  }
+}
+
 fn never_called(_left: Int, _right: Int) -> Int { panic("nothing should be combined") }
 
 test "with enough calls, nothing is combined until a query needs it" {

@@ -37,24 +37,76 @@ pub spec fn Operation.fold(self, items: [T], start: Int, end: Int) -> T? {
   @combined(@fold(items, start, end - 1), items[end - 1])
 }
 
-// If the operation is associative, the value is the summary of the items in start..end.
-pub spec fn Operation.summarizes(self, value: T, items: [T], start: Int, end: Int) -> Bool {
-  0 <= start < end <= items.size
-    and if @is_associative() { identical(@fold(items, start, end), some(value)) }
+// The value is what the items in start..end give under some way of bracketing them. So each of them
+// is used once and in order, and no other is. This doesn't depend on what the operation does.
+pub spec fn Operation.groups(self, value: T, items: [T], start: Int, end: Int) -> Bool {
+  opaque
+
+  decreases end - start
+  claim if result { 0 <= start < end <= items.size }
+
+  if not (0 <= start < end <= items.size) { return false }
+  if end == start + 1 { return identical(value, items[start]) }
+  any middle in start + 1..end {
+    any left: T {
+      any right: T {
+        @groups(left, items, start, middle)
+          and @groups(right, items, middle, end)
+          and identical(@combined(left, right), some(value))
+      }
+    }
+  }
 }
 
-// If the operation is associative, the summaries of two ranges that meet combine into that of both.
-pub spec fn Operation.joins_at(self, items: [T], start: Int, middle: Int, end: Int) -> Bool {
-  if not (@is_associative() and 0 <= start < middle < end <= items.size) { return true }
-  both = @combined(@fold(items, start, middle), @fold(items, middle, end))
-  identical(both, @fold(items, start, end))
+// Combining the groupings of two ranges that meet gives a grouping of both.
+pub proof fn Operation.groups_join(
+  self,
+  left: T,
+  right: T,
+  items: [T],
+  start: Int,
+  middle: Int,
+  end: Int,
+) {
+  claim if @groups(left, items, start, middle) and @groups(right, items, middle, end) {
+    if @combined(left, right) is some(value) { @groups(value, items, start, end) }
+  }
 }
 
-pub proof fn Operation.folds_join(self, items: [T], start: Int, middle: Int, end: Int) {
+// If the operation is associative, every grouping gives what combining from left to right does.
+pub proof fn Operation.groups_fold(self, value: T, items: [T], start: Int, end: Int) {
+  decreases end - start
+  claim if @is_associative() and @groups(value, items, start, end) {
+    identical(@fold(items, start, end), some(value))
+  }
+
+  if @is_associative() and 0 <= start < end <= items.size {
+    prove every middle in start + 1..end {
+      every left: T {
+        every right: T {
+          if @groups(left, items, start, middle) and @groups(right, items, middle, end) {
+            identical(@combined(left, right), @fold(items, start, end))
+          }
+        }
+      }
+    } by {
+      @groups_fold(left, items, start, middle)
+      @groups_fold(right, items, middle, end)
+      @folds_join(items, start, middle, end)
+    }
+  }
+}
+
+// The summaries of two ranges that meet combine into that of both.
+proof fn Operation.folds_join(self, items: [T], start: Int, middle: Int, end: Int) {
+  require @is_associative(), 0 <= start < middle < end <= items.size
   decreases end - middle
-  claim @joins_at(items, start, middle, end)
+  claim identical(
+    @combined(@fold(items, start, middle), @fold(items, middle, end)),
+    @fold(items, start, end),
+  )
 
-  if @is_associative() and 0 <= start < middle < end - 1 < items.size {
+  if middle < end - 1 {
     @folds_join(items, start, middle, end - 1)
     prove @regroups(@fold(items, start, middle), @fold(items, middle, end - 1), items[end - 1])
   }

@@ -19,7 +19,7 @@ pub type Store<T: Owned + Copy> {
   claim @spans.size == @values.size
   claim every slot, known in @spans {
     if known is some(span) {
-      @operation.summarizes(@values[slot], @values[..@item_count], span.start, span.end)
+      @operation.groups(@values[slot], @values[..@item_count], span.start, span.end)
     }
   }
   claim every method { @extends(old self) }
@@ -54,15 +54,18 @@ pub fn Store.join(self, legs: [Leg]) -> T {
   spec end = legs[legs.size - 1].end
   spec is_route = covers(legs, start, end) and every leg in legs { @has(leg) }
   claim Operation.apply.calls.size == legs.size - 1
-  claim if is_route { @summarizes(result, start, end) }
+  claim if is_route { @groups(result, start, end) }
 
   if legs.size == 1 { return @values[legs[0].slot] }
-  proof @operation.folds_join(@items(), start, legs[1].start, legs[1].end)
+  proof if is_route {
+    @joins(@values[legs[0].slot], @spans[legs[0].slot], legs[1].slot)
+  }
+
   var summary = @operation.apply(@values[legs[0].slot], @values[legs[1].slot])
   for index in 2..legs.size {
-    invariant if is_route { @summarizes(summary, start, legs[index - 1].end) }
+    invariant if is_route { @groups(summary, start, legs[index - 1].end) }
 
-    proof @operation.folds_join(@items(), start, legs[index].start, legs[index].end)
+    proof @joins(summary, Span { start, end: legs[index].start }, legs[index].slot)
     summary = @operation.apply(summary, @values[legs[index].slot])
   }
 
@@ -251,14 +254,14 @@ fn Store.add_fold(edit self, first: Int, last: Int) {
   claim @spans == old @spans + [span]
   claim Operation.apply.calls.size == last - first
 
-  proof @joins(@spans[first], @spans[first + 1])
+  proof @joins(@values[first], @spans[first], first + 1)
   var total = @operation.apply(@values[first], @values[first + 1])
   for slot in first + 2..last + 1 {
     invariant if joined(@spans, first, slot - 1) is some(so_far) {
-      @summarizes(total, so_far.start, so_far.end)
+      @groups(total, so_far.start, so_far.end)
     }
 
-    proof @joins(joined(@spans, first, slot - 1), @spans[slot])
+    proof @joins(total, joined(@spans, first, slot - 1), slot)
     total = @operation.apply(total, @values[slot])
   }
 
@@ -274,15 +277,15 @@ fn Store.add(edit self, left: Int, right: Int) {
   claim @spans == old @spans + [span]
   claim Operation.apply.calls.size == 1
 
-  proof @joins(@spans[left], @spans[right])
+  proof @joins(@values[left], @spans[left], right)
   spans: ProofOnly<List<Span?>> = proof_only(@spans + [span])
   @values.push(@operation.apply(@values[left], @values[right]))
   @spans = spans
 }
 
-// The value is what combining the items in start..end from left to right gives.
-pub spec fn Store.summarizes(self, value: T, start: Int, end: Int) -> Bool {
-  @operation.summarizes(value, @items(), start, end)
+// The value is what the items in start..end give under some way of bracketing them.
+pub spec fn Store.groups(self, value: T, start: Int, end: Int) -> Bool {
+  @operation.groups(value, @items(), start, end)
 }
 
 // Every leg that the layout offers is here.

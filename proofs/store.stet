@@ -93,12 +93,20 @@ spec fn joined(spans: [Span?], first: Int, last: Int) -> Span? {
   if first == last { spans[first] } else { meet(joined(spans, first, last - 1), spans[last]) }
 }
 
-proof fn Store.joins(self, left: Span?, right: Span?) {
-  claim if left is some(a) and right is some(b) {
-    @operation.joins_at(@items(), a.start, a.end, b.end)
+// Combining a value with the one in a slot gives a grouping of both their spans, if those meet.
+proof fn Store.joins(self, left: T, span: Span?, slot: Int) {
+  claim if span is some(first)
+      and @groups(left, first.start, first.end)
+      and 0 <= slot < @spans.size {
+    if meet(span, @spans[slot]) is some(both)
+        and @operation.combined(left, @values[slot]) is some(value) {
+      @groups(value, both.start, both.end)
+    }
   }
 
-  if left is some(a) and right is some(b) { @operation.folds_join(@items(), a.start, a.end, b.end) }
+  if span is some(a) and 0 <= slot < @spans.size and @spans[slot] is some(b) {
+    @operation.groups_join(left, @values[slot], @items(), a.start, a.end, b.end)
+  }
 }
 
 // A row's units meet one another.
