@@ -131,6 +131,11 @@ pub fn Ranges.summary(self, start: Int, end: Int) -> T fails BadRange {
   claim Operation.apply.calls.size <= @plan.max_calls()
   claim if succeeds { @summarizes(result, start, end) }
 
+  // It combines the pieces that are listed, from left to right, and makes no other call.
+  claim if succeeds { @joins(result, @pieces(start, end)) }
+  claim if succeeds { Operation.apply.calls.size == @pieces(start, end).size - 1 }
+  claim if fails { Operation.apply never called }
+
   @store.join(@legs(start, end))
 }
 
@@ -155,6 +160,10 @@ pub fn Ranges.pieces(self, start: Int, end: Int) -> List<Piece<T>> fails BadRang
     every piece in result { @summarizes(piece.summary, piece.start, piece.end) }
   }
 
+  claim if succeeds {
+    identical(summaries(result), @store.values_of(@legs(start, end)))
+  }
+
   var pieces = List<Piece<T>>()
   for leg in @legs(start, end) {
     pieces.push(Piece { start: leg.start, end: leg.end, summary: @store.values[leg.slot] })
@@ -177,6 +186,14 @@ pub spec fn Ranges.summarizes(self, value: T, start: Int, end: Int) -> Bool {
       identical(operation.fold(@items(), start, end), some(value))
     }
 }
+
+// The value is what combining the pieces from left to right gives.
+pub spec fn Ranges.joins(self, value: T, pieces: [Piece<T>]) -> Bool {
+  pieces.size > 0
+    and identical(@store.operation.fold(summaries(pieces), 0, pieces.size), some(value))
+}
+
+spec fn summaries<T: Owned + Copy>(pieces: [Piece<T>]) -> [T] { pieces.map(piece => piece.summary) }
 
 // Every grouping is a summary.
 proof fn Ranges.groups_summarize(self, value: T, start: Int, end: Int) {

@@ -97,6 +97,19 @@ test "a function that isn't associative still gets each item once, and in order"
   }
 }
 
+test "a summary is the listed pieces, combined from left to right" {
+  names = numbers(0, 45).map(number => "{number}")
+  ranges = Ranges.new(names, bracket, :calls(each(0, 1, 2, 3, 5, 8, 44)))
+  for end in 1..=names.size {
+    for start in 0..end {
+      pieces = ranges.pieces(start, end)
+      var expected = copy pieces[0].summary
+      for piece in pieces[1..] { expected = bracket(expected, piece.summary) }
+      expect ranges.summary(start, end) == expected
+    }
+  }
+}
+
 fn never_called(_left: Int, _right: Int) -> Int { panic("nothing should be combined") }
 
 test "with enough calls, nothing is combined until a query needs it" {

@@ -55,6 +55,9 @@ pub fn Store.join(self, legs: [Leg]) -> T {
   spec is_route = covers(legs, start, end) and every leg in legs { @has(leg) }
   claim Operation.apply.calls.size == legs.size - 1
   claim if is_route { @groups(result, start, end) }
+  claim if is_route {
+    identical(@operation.fold(@values_of(legs), 0, legs.size), some(result))
+  }
 
   if legs.size == 1 { return @values[legs[0].slot] }
   proof if is_route {
@@ -64,6 +67,9 @@ pub fn Store.join(self, legs: [Leg]) -> T {
   var summary = @operation.apply(@values[legs[0].slot], @values[legs[1].slot])
   for index in 2..legs.size {
     invariant if is_route { @groups(summary, start, legs[index - 1].end) }
+    invariant if is_route {
+      identical(@operation.fold(@values_of(legs), 0, index), some(summary))
+    }
 
     proof @joins(summary, Span { start, end: legs[index].start }, legs[index].slot)
     summary = @operation.apply(summary, @values[legs[index].slot])
@@ -286,6 +292,12 @@ fn Store.add(edit self, left: Int, right: Int) {
 // The value is what the items in start..end give under some way of bracketing them.
 pub spec fn Store.groups(self, value: T, start: Int, end: Int) -> Bool {
   @operation.groups(value, @items(), start, end)
+}
+
+pub spec fn Store.values_of(self, legs: [Leg]) -> [T] {
+  require every leg in legs { 0 <= leg.slot < @values.size }
+
+  legs.map(leg => @values[leg.slot])
 }
 
 // Every leg that the layout offers is here.
