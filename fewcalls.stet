@@ -8,7 +8,7 @@ pub module
 
 import ./layout { Layout }
 import ./operation { Operation }
-import ./planner { Planner }
+import ./planner { Planner, halvings }
 import ./route { Leg, route }
 import ./store { Store }
 
@@ -35,6 +35,14 @@ pub fn Plan.new(size: Size, limit: Limit) -> Plan fails TooManyResults {
   claim Operation.apply never called
   claim fails == (limit == :calls(0) and size > 1 << 32)
   claim if succeeds { result.size() == size and result.keeps_to(limit) }
+
+  // With a call to spare, it stores no more than log2(size) results for each item.
+  claim if succeeds and limit is :calls(calls) and calls >= 1 {
+    result.stored() <= size * halvings(size)
+  }
+
+  // Building takes a call for each result, and at most one more for each item.
+  claim if succeeds { result.calls_to_build() <= result.stored() + size }
 
   var planner = Planner.new()
   layout = match limit {

@@ -8,7 +8,7 @@ import ./layout { Layout, Level, pieces_to_dividers, run_results }
 
 // Remembers the best layout for each size and limit on pieces, since the levels share most of them.
 pub type Planner { best: Map<(Size, Size), Frozen<Layout>> = Map() }
-  claim every key, layout in @best { layout.size == key.0 and layout.max_pieces <= key.1 }
+  claim every key, layout in @best { suits(layout, key.0, key.1) }
 
 // A way to divide a row. What's left over is shared between the head and the tail.
 data Cut { blocks: Size, block_size: Size, has_runs: Bool } where blocks >= 1
@@ -18,6 +18,8 @@ pub fn Planner.new() -> Planner { Planner {} }
 // Returns none if there are units but no pieces, or if the results would be too many to count.
 pub fn Planner.smallest(edit self, size: Size, max_pieces: Size) -> Frozen<Layout>? {
   claim if result is some(layout) { layout.size == size and layout.max_pieces <= max_pieces }
+  claim if result is some(layout) and max_pieces >= 2 { suits(layout, size, max_pieces) }
+  claim if result is some(layout) { layout.calls_to_build <= layout.stored + size }
   claim (result is none) == ((max_pieces == 0 and size > 0) or (max_pieces == 1 and size > 1 << 32))
   claim terminates
   decreases (size, 4)
@@ -31,6 +33,7 @@ pub fn Planner.smallest(edit self, size: Size, max_pieces: Size) -> Frozen<Layou
 // Finds the lowest limit on pieces whose layout fits, by bisection. A bare layout always does.
 pub fn Planner.fewest_pieces(edit self, size: Size, max_stored: Size) -> Frozen<Layout> {
   claim result.size == size and result.stored <= max_stored
+  claim result.calls_to_build <= result.stored + size
   claim terminates
 
   var best = Frozen.of(Layout.bare(size)), too_few = 0, enough: Int = size
@@ -48,7 +51,7 @@ pub fn Planner.fewest_pieces(edit self, size: Size, max_stored: Size) -> Frozen<
 
 fn Planner.remembered(edit self, size: Size, max_pieces: Size) -> Frozen<Layout> {
   proved require size <= max_pieces or max_pieces >= 2
-  claim result.size == size and result.max_pieces <= max_pieces
+  claim suits(result, size, max_pieces)
   decreases (size, 3)
 
   key = (size, min(size, max_pieces))
@@ -60,7 +63,7 @@ fn Planner.remembered(edit self, size: Size, max_pieces: Size) -> Frozen<Layout>
 
 fn Planner.search(edit self, size: Size, max_pieces: Size) -> Layout {
   proved require 2 <= max_pieces < size
-  claim result.size == size and result.max_pieces <= max_pieces
+  claim suits(result, size, max_pieces)
   decreases (size, 2)
 
   var best: Layout? = none
@@ -75,9 +78,11 @@ fn Planner.search(edit self, size: Size, max_pieces: Size) -> Layout {
 
 fn Planner.halved(edit self, size: Size, max_pieces: Size) -> Layout {
   proved require 2 <= max_pieces < size
-  claim result.size == size and result.max_pieces <= max_pieces
+  claim suits(result, size, max_pieces)
   decreases (size, 1)
 
+  proof halvings_rise((size - 2) / 2, size / 2)
+  proof halvings_rise((size - 1) / 2, size / 2)
   Layout.divided(Level {
     head: @remembered((size - 2) / 2, max_pieces),
     block: @remembered(0, max_pieces),
@@ -91,7 +96,8 @@ fn Planner.halved(edit self, size: Size, max_pieces: Size) -> Layout {
 // two have no runs to leave out, so try_runs has those.
 fn Planner.try_walks(edit self, size: Size, max_pieces: Size, edit best: Layout?) {
   proved require 2 <= max_pieces < size
-  claim if is_within(old best, size, max_pieces) { is_within(best, size, max_pieces) }
+  proved require is_within(best, size, max_pieces)
+  claim is_within(best, size, max_pieces)
   decreases (size, 1)
 
   var width = max_pieces / 2 + 1
@@ -111,7 +117,8 @@ fn Planner.try_walks(edit self, size: Size, max_pieces: Size, edit best: Layout?
 // square root of the size. Close widths store nearly the same, so the steps between them grow.
 fn Planner.try_runs(edit self, size: Size, max_pieces: Size, edit best: Layout?) {
   proved require 2 <= max_pieces < size
-  claim if is_within(old best, size, max_pieces) { is_within(best, size, max_pieces) }
+  proved require is_within(best, size, max_pieces)
+  claim is_within(best, size, max_pieces)
   decreases (size, 1)
 
   widest = 2 * size.isqrt() + 2
@@ -132,7 +139,8 @@ fn Planner.try_runs(edit self, size: Size, max_pieces: Size, edit best: Layout?)
 // too much, which saves planning the others.
 fn Planner.try_cut(edit self, size: Size, max_pieces: Size, cut: Cut, edit best: Layout?) {
   proved require 2 <= max_pieces < size
-  claim if is_within(old best, size, max_pieces) { is_within(best, size, max_pieces) }
+  proved require is_within(best, size, max_pieces)
+  claim is_within(best, size, max_pieces)
   decreases (size, 0)
 
   Cut { blocks, block_size, has_runs } = cut
@@ -163,5 +171,37 @@ fn Planner.try_cut(edit self, size: Size, max_pieces: Size, cut: Cut, edit best:
 fn to_beat(size: Size, best: Layout?) -> Int { best?.stored else (size * 56) }
 
 spec fn is_within(best: Layout?, size: Int, max_pieces: Int) -> Bool {
-  if best is some(layout) { layout.size == size and layout.max_pieces <= max_pieces } else { true }
+  if best is some(layout) {
+    layout.size == size
+      and layout.max_pieces <= max_pieces
+      and layout.stored < 56 * size
+      and layout.calls_to_build <= layout.stored + size
+  } else {
+    true
+  }
+}
+
+// The layout keeps to the limit, and costs no more than halving the row on every level could.
+spec fn suits(layout: Layout, size: Int, max_pieces: Int) -> Bool {
+  layout.size == size
+    and layout.max_pieces <= max_pieces
+    and layout.stored <= size * halvings(size)
+    and layout.calls_to_build <= layout.stored + size
+    and if size <= max_pieces { layout.calls_to_build == 0 }
+}
+
+// How many times a size can be halved, which is its base-2 logarithm, rounded down.
+pub spec fn halvings(size: Int) -> Int {
+  claim result >= 0
+  decreases size
+
+  if size < 2 { 0 } else { 1 + halvings(size / 2) }
+}
+
+proof fn halvings_rise(less: Int, more: Int) {
+  require less <= more
+  decreases more
+  claim halvings(less) <= halvings(more)
+
+  if less >= 2 { halvings_rise(less / 2, more / 2) }
 }
