@@ -140,8 +140,10 @@ pub fn Ranges.summary(self, start: Int, end: Int) -> T fails BadRange {
   claim if succeeds { @summarizes(result, start, end) }
 
   // It combines the pieces that are listed, from left to right, and makes no other call.
-  claim if succeeds { @joins(result, @pieces(start, end)) }
-  claim if succeeds { Operation.apply.calls.size == @pieces(start, end).size - 1 }
+  claim if succeeds and @pieces(start, end) returns pieces {
+    @joins(result, pieces) and Operation.apply.calls.size == pieces.size - 1
+  }
+
   claim if fails { Operation.apply never called }
 
   @store.join(@legs(start, end))

@@ -5,6 +5,13 @@
 // levels above. A row of n units has n + 1 points, numbered from 0, and a range runs from one point
 // to a later one.
 
+must only panic explicitly
+
+pub const max_size = 1 << 56  // This is the largest Size.
+
+// Half of what an Int holds, so that a few sizes can be added to it.
+const max_count = 1 << 62
+
 pub type Layout {
   pub readonly size: Size,  // This counts units.
   pub readonly shape: Shape,
@@ -12,7 +19,7 @@ pub type Layout {
   pub readonly stored: Int,
   pub readonly calls_to_build: Int,
 }
-  claim @max_pieces >= 0 and @stored >= 0 and @calls_to_build >= 0
+  claim @max_pieces >= 0 and 0 <= @stored <= @calls_to_build
   claim match @shape {
     :bare => @max_pieces == @size and @stored == 0 and @calls_to_build == 0
     :every_range =>
@@ -44,6 +51,11 @@ pub data Level {
   // reaches a divider from any point. Without them, it takes a piece for each unit.
   has_runs: Bool,
 }
+  // These keep every point, offset and count from overflowing.
+  where head.size + totals.size * (block.size + 2) + tail.size + 2 <= max_size,
+    totals.max_pieces <= max_size,
+    head.calls_to_build + totals.size * block.calls_to_build + tail.calls_to_build
+      <= max_count - totals.calls_to_build
 
 pub fn Layout.bare(size: Size) -> Layout {
   Layout { size, shape: :bare, max_pieces: size, stored: 0, calls_to_build: 0 }
@@ -62,7 +74,8 @@ pub fn Layout.divided(take level: Level) -> Layout {
   // A total extends its block's longest run, if there is one.
   calls_per_total = if has_runs { 1 } else { level.width() - 1 }
   calls_to_build = level.totals_offset()
-    + blocks * (calls_per_total + block.calls_to_build)
+    + blocks * calls_per_total
+    + blocks * block.calls_to_build
     + head.calls_to_build
     + tail.calls_to_build
     + totals.calls_to_build
@@ -80,7 +93,11 @@ pub fn Level.blocks(self) -> Size { @totals.size }
 pub fn Level.width(self) -> Int { @block.size + 2 }
 
 // The point that a divider is at. They're numbered from 0 to the number of blocks.
-pub fn Level.divider(self, index: Int) -> Int { @head.size + 1 + index * @width() }
+pub fn Level.divider(self, index: Int) -> Int {
+  require 0 <= index <= @blocks()
+
+  @head.size + 1 + index * @width()
+}
 
 // The size of the head or the block that's before a divider.
 pub fn Level.size_before(self, divider: Int) -> Size {
@@ -104,6 +121,8 @@ pub fn pieces_to_dividers(has_runs: Bool, head: Size, block: Size, tail: Size) -
 
 // How many results a level's runs store, where `ends` is the size of its head and tail together.
 pub fn run_results(has_runs: Bool, ends: Int, blocks: Size, block: Size) -> Int {
+  require 0 <= ends and ends + blocks * block <= max_size
+
   if has_runs { ends + blocks * 2 * block } else { 0 }
 }
 
@@ -112,10 +131,16 @@ pub fn run_results(has_runs: Bool, ends: Int, blocks: Size, block: Size) -> Int 
 
 // A run's results are kept from the shortest, of two units, to the longest.
 pub fn Level.leftward_offset(self, divider: Int) -> Int {
+  require 0 <= divider <= @blocks()
+
   if divider == 0 { 0 } else { @rightward_offset(divider) - @block.size }
 }
 
-pub fn Level.rightward_offset(self, divider: Int) -> Int { @head.size + divider * 2 * @block.size }
+pub fn Level.rightward_offset(self, divider: Int) -> Int {
+  require 0 <= divider <= @blocks()
+
+  @head.size + divider * 2 * @block.size
+}
 
 pub fn Level.totals_offset(self) -> Int {
   run_results(@has_runs, @head.size + @tail.size, @blocks(), @block.size)
@@ -124,6 +149,8 @@ pub fn Level.totals_offset(self) -> Int {
 pub fn Level.head_offset(self) -> Int { @totals_offset() + @blocks() }
 
 pub fn Level.block_offset(self, index: Int) -> Int {
+  require 0 <= index <= @blocks()
+
   @head_offset() + @head.stored + index * @block.stored
 }
 
@@ -132,7 +159,11 @@ pub fn Level.tail_offset(self) -> Int { @block_offset(@blocks()) }
 pub fn Level.upper_offset(self) -> Int { @tail_offset() + @tail.stored }
 
 // A layout that stores every range keeps a leftward run from each point in turn.
-pub fn every_range_offset(end: Int) -> Int { (end - 1) * (end - 2) / 2 }
+pub fn every_range_offset(end: Int) -> Int {
+  require 0 <= end <= 1 << 31
+
+  (end - 1) * (end - 2) / 2
+}
 
 // The claims are written in these terms, whose arithmetic can't overflow.
 

@@ -4,7 +4,11 @@
 // More pieces never need more storage. That's because each cut that's tried for one limit is tried
 // for every higher one, or is passed over only when it can't win.
 
-import ./layout { Layout, Level, pieces_to_dividers, run_results }
+must only panic explicitly
+
+import ./layout { Layout, Level, max_size, pieces_to_dividers, run_results }
+
+const max_halvings = 56  // A Size can be halved this many times at most.
 
 // Remembers the best layout for each size and limit on pieces, since the levels share most of them.
 pub type Planner { best: Map<(Size, Size), Frozen<Layout>> = Map() }
@@ -138,7 +142,7 @@ fn Planner.try_runs(edit self, size: Size, max_pieces: Size, edit best: Layout?)
 // Replaces the best layout if this cut stores less. It gives up as soon as the parts so far store
 // too much, which saves planning the others.
 fn Planner.try_cut(edit self, size: Size, max_pieces: Size, cut: Cut, edit best: Layout?) {
-  proved require 2 <= max_pieces < size
+  proved require 2 <= max_pieces < size and cut.blocks * (cut.block_size + 2) <= size - 2
   proved require is_within(best, size, max_pieces)
   claim is_within(best, size, max_pieces)
   decreases (size, 0)
@@ -167,14 +171,14 @@ fn Planner.try_cut(edit self, size: Size, max_pieces: Size, cut: Cut, edit best:
 }
 
 // Until a cut is found, the one to beat is halving. That stores less than a result for each unit on
-// each level, and a Size can be halved 56 times at most.
-fn to_beat(size: Size, best: Layout?) -> Int { best?.stored else (size * 56) }
+// each level.
+fn to_beat(size: Size, best: Layout?) -> Int { best?.stored else (size * max_halvings) }
 
 spec fn is_within(best: Layout?, size: Int, max_pieces: Int) -> Bool {
   if best is some(layout) {
     layout.size == size
       and layout.max_pieces <= max_pieces
-      and layout.stored < 56 * size
+      and layout.stored < size * max_halvings
       and layout.calls_to_build <= layout.stored + size
   } else {
     true
@@ -185,14 +189,15 @@ spec fn is_within(best: Layout?, size: Int, max_pieces: Int) -> Bool {
 spec fn suits(layout: Layout, size: Int, max_pieces: Int) -> Bool {
   layout.size == size
     and layout.max_pieces <= max_pieces
-    and layout.stored <= size * halvings(size)
+    and layout.stored <= size * halvings(size) <= size * max_halvings
     and layout.calls_to_build <= layout.stored + size
     and if size <= max_pieces { layout.calls_to_build == 0 }
 }
 
 // How many times a size can be halved, which is its base-2 logarithm, rounded down.
 pub spec fn halvings(size: Int) -> Int {
-  claim result >= 0
+  claim result >= 0 and if size >= 1 { 1 << result <= size < 2 << result }
+  claim if size <= max_size { result <= max_halvings }
   decreases size
 
   if size < 2 { 0 } else { 1 + halvings(size / 2) }
