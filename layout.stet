@@ -80,13 +80,15 @@ pub fn Layout.divided(take level: Level) -> Layout {
     + tail.calls_to_build
     + totals.calls_to_build
   Layout {
-    size: level.divider(blocks) + 1 + tail.size,
+    size: level.units(),
     max_pieces: level.max_pieces(),
     stored: level.upper_offset() + totals.stored,
     calls_to_build,
     shape: :divided(level),
   }
 }
+
+pub fn Level.units(self) -> Size { @divider(@blocks()) + 1 + @tail.size }
 
 pub fn Level.blocks(self) -> Size { @totals.size }
 

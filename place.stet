@@ -1,7 +1,9 @@
 // One layout serves many rows, such as all the blocks of a level, so a Place says which row is
 // meant. All the values are in one list, with the items first, and a slot is a position in it.
 
-import ./layout { Level }
+must only panic explicitly
+
+import ./layout { Level, max_size }
 
 pub data Place {
   origin: Int,   // This is the position of the row's first item.
@@ -14,28 +16,46 @@ pub fn Place.of_items(size: Size) -> Place {
   Place { origin: 0, scale: 1, units: 0, results: size }
 }
 
+// Whether a row of this many units can be here, with no position or slot that's beyond any list.
+pub fn Place.fits(self, size: Int) -> Bool {
+  0 <= size <= max_size
+    and 0 <= @origin <= max_size
+    and @scale > 0
+    and i128(size) * @scale <= max_size - @origin
+    and 0 <= @units <= max_size - size
+    and 0 <= @results <= max_size
+}
+
 // Where one of the row's points is among the items.
-pub fn Place.position(self, point: Int) -> Int { @origin + point * @scale }
+pub fn Place.position(self, point: Int) -> Int {
+  proved require @fits(point)
+
+  @origin + point * @scale
+}
 
 pub fn Place.head(self, level: Level) -> Place {
+  require @fits(level.units())
   claim result.row() == @row().head(level)
 
   @part(0, level.head_offset())
 }
 
 pub fn Place.block(self, level: Level, index: Int) -> Place {
+  require @fits(level.units()) and 0 <= index < level.blocks()
   claim result.row() == @row().block(level, index)
 
   @part(level.divider(index) + 1, level.block_offset(index))
 }
 
 pub fn Place.tail(self, level: Level) -> Place {
+  require @fits(level.units())
   claim result.row() == @row().tail(level)
 
   @part(level.divider(level.blocks()) + 1, level.tail_offset())
 }
 
 pub fn Place.totals(self, level: Level) -> Place {
+  require @fits(level.units()) and level.blocks() > 0
   claim result.row() == @row().totals(level)
 
   Place {
@@ -47,6 +67,8 @@ pub fn Place.totals(self, level: Level) -> Place {
 }
 
 fn Place.part(self, point: Int, offset: Int) -> Place {
+  proved require @fits(point) and 0 <= offset <= Int.max_value() - max_size
+
   Place {
     origin: @position(point),
     scale: @scale,

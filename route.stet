@@ -1,7 +1,9 @@
 // Finds the stored pieces that make up a range.
 
+must only panic explicitly
+
 import ./contents { is_level_result, is_unit, offers }
-import ./layout { Layout, Level, every_range_offset }
+import ./layout { Layout, Level, every_range_offset, max_size }
 import ./place { Place, Row }
 
 // The summary of the items in start..end is kept in this slot.
@@ -18,7 +20,7 @@ pub spec fn covers(legs: [Leg], start: Int, end: Int) -> Bool {
 
 // Lists the pieces of the items in start..end, from left to right.
 pub fn route(layout: Layout, start: Int, end: Int) -> List<Leg> {
-  require 0 <= start <= end <= layout.size
+  require 0 <= start <= end <= layout.size and layout.size + layout.stored <= max_size
   claim covers(result, start, end)
   claim result.size <= layout.max_pieces
   claim every leg in result { offers(layout, Row.of_items(layout.size), leg) }
@@ -30,7 +32,8 @@ pub fn route(layout: Layout, start: Int, end: Int) -> List<Leg> {
 
 // Adds the legs from one of a row's points to another.
 fn cross(layout: Layout, place: Place, start: Int, end: Int, edit legs: List<Leg>) {
-  proved require 0 <= start <= end <= layout.size and place.scale > 0
+  proved require 0 <= start <= end <= layout.size and place.fits(layout.size)
+  proved require place.results + layout.stored <= max_size
   claim continues(old legs, legs, place.row(), start, end)
   claim legs.size <= old legs.size + layout.max_pieces
   claim every leg in legs { (old legs).has(leg) or offers(layout, place.row(), leg) }
@@ -43,7 +46,8 @@ fn cross(layout: Layout, place: Place, start: Int, end: Int, edit legs: List<Leg
 }
 
 fn cross_level(level: Level, place: Place, start: Int, end: Int, edit legs: List<Leg>) {
-  proved require 0 <= start <= end <= level.size() and place.scale > 0
+  proved require 0 <= start <= end <= level.size() and place.fits(level.size())
+  proved require place.results + level.stored() <= max_size
   claim continues(old legs, legs, place.row(), start, end)
   claim legs.size <= old legs.size + level.most_pieces()
   claim every leg in legs {
@@ -69,7 +73,10 @@ fn cross_level(level: Level, place: Place, start: Int, end: Int, edit legs: List
   }
 
   reach(level, place, start, level.divider(first), level.leftward_offset(first), edit legs)
-  cross(level.totals, place.totals(level), first, last, edit legs)
+  if first < last {
+    cross(level.totals, place.totals(level), first, last, edit legs)
+  }
+
   reach(level, place, level.divider(last), end, level.rightward_offset(last), edit legs)
 }
 
@@ -91,7 +98,7 @@ fn last_divider_up_to(level: Level, point: Int) -> Int {
 
 // Goes between a point and the divider next to it, by that divider's run if it has one.
 fn reach(level: Level, place: Place, start: Int, end: Int, run: Int, edit legs: List<Leg>) {
-  proved require 0 <= start <= end and place.scale > 0
+  proved require 0 <= start <= end and place.fits(end) and 0 <= run <= 1 << 62
   claim continues(old legs, legs, place.row(), start, end)
   claim legs.size <= old legs.size + if level.has_runs { 1 } else { end - start }
   claim every leg in legs {
@@ -109,7 +116,7 @@ fn reach(level: Level, place: Place, start: Int, end: Int, run: Int, edit legs: 
 
 // Takes one leg, from the run at this offset. A run doesn't repeat its first unit.
 fn jump(place: Place, start: Int, end: Int, run: Int, edit legs: List<Leg>) {
-  proved require 0 <= start <= end and place.scale > 0
+  proved require 0 <= start <= end and place.fits(end) and 0 <= run <= 1 << 62
   claim continues(old legs, legs, place.row(), start, end)
   claim legs.size <= old legs.size + 1
   claim every leg in legs {
@@ -125,7 +132,7 @@ fn jump(place: Place, start: Int, end: Int, run: Int, edit legs: List<Leg>) {
 
 // Takes a leg for each unit.
 fn walk(place: Place, start: Int, end: Int, edit legs: List<Leg>) {
-  proved require 0 <= start <= end and place.scale > 0
+  proved require 0 <= start <= end and place.fits(end)
   claim continues(old legs, legs, place.row(), start, end)
   claim legs.size == old legs.size + end - start
   claim every leg in legs { (old legs).has(leg) or is_step(place.row(), start, end, leg) }
