@@ -113,6 +113,8 @@ pub fn Plan.build<T: Owned + Copy>(
 }
 
 fn Ranges.of(take plan: Plan, take items: List<T>, take combine: fn(T, T) -> T) -> Ranges<T> {
+  require items.size == plan.size()
+
   store = Store.new(plan.layout, items, Operation.new(combine))
   Ranges { plan, store }
 }
@@ -146,6 +148,7 @@ pub fn Ranges.summary(self, start: Int, end: Int) -> T fails BadRange {
 
   claim if fails { Operation.apply never called }
 
+  // allow(slow-guard): importers would have to prove a `proved require` again, as store.stet says.
   @store.join(@legs(start, end))
 }
 
@@ -183,6 +186,10 @@ pub fn Ranges.pieces(self, start: Int, end: Int) -> List<Piece<T>> fails BadRang
 }
 
 fn Ranges.legs(self, start: Int, end: Int) -> List<Leg> fails BadRange {
+  claim if succeeds {
+    result.size > 0 and every leg in result { 0 <= leg.slot < @store.values.size }
+  }
+
   if not (0 <= start < end <= @plan.size()) { fail BadRange { start, end, size: @plan.size() } }
   route(@plan.layout, start, end)
 }

@@ -152,6 +152,7 @@ pub fn Level.head_offset(self) -> Int { @totals_offset() + @blocks() }
 
 pub fn Level.block_offset(self, index: Int) -> Int {
   require 0 <= index <= @blocks()
+  claim 0 <= result <= max_count + 2 * max_size
 
   @head_offset() + @head.stored + index * @block.stored
 }

@@ -27,8 +27,8 @@ pub fn Place.fits(self, size: Int) -> Bool {
 }
 
 // Where one of the row's points is among the items.
-pub fn Place.position(self, point: Int) -> Int {
-  proved require @fits(point)
+fn Place.position(self, point: Int) -> Int {
+  require @fits(point)
 
   @origin + point * @scale
 }
@@ -67,7 +67,7 @@ pub fn Place.totals(self, level: Level) -> Place {
 }
 
 fn Place.part(self, point: Int, offset: Int) -> Place {
-  proved require @fits(point) and 0 <= offset <= Int.max_value() - max_size
+  require @fits(point) and 0 <= offset <= Int.max_value() - max_size
 
   Place {
     origin: @position(point),

@@ -126,8 +126,7 @@ fn jump(place: Place, start: Int, end: Int, run: Int, edit legs: List<Leg>) {
   }
 
   if end - start < 2 { return walk(place, start, end, edit legs) }
-  slot = place.results + run + end - start - 2
-  legs.push(Leg { start: place.position(start), end: place.position(end), slot })
+  legs.push(Leg.new(place, start, end, place.results + run + end - start - 2))
 }
 
 // Takes a leg for each unit.
@@ -138,9 +137,15 @@ fn walk(place: Place, start: Int, end: Int, edit legs: List<Leg>) {
   claim every leg in legs { (old legs).has(leg) or is_step(place.row(), start, end, leg) }
 
   for unit in start..end {
-    slot = place.units + unit
-    legs.push(Leg { start: place.position(unit), end: place.position(unit + 1), slot })
+    legs.push(Leg.new(place, unit, unit + 1, place.units + unit))
   }
+}
+
+// The leg between two of a row's points.
+fn Leg.new(place: Place, start: Int, end: Int, slot: Int) -> Leg {
+  proved require place.fits(start) and place.fits(end)
+
+  Leg { start: place.origin + start * place.scale, end: place.origin + end * place.scale, slot }
 }
 
 // Wherever the legs began, if they had got to one of a row's points, they've now got to the other.

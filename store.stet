@@ -8,8 +8,9 @@ import ./operation { Operation }
 import ./place { Place, Row, Span }
 import ./route { Leg, covers }
 
-// The claims here are all conditional, with no `proved require`. Each user's release would have to
-// prove one of those again, for its own type of item.
+// There's no `proved require` here, or on a function that's called from here. Each user's release
+// would have to prove one of those again, for its own type of item. So what the guards need is in a
+// plain `require`, and the claims are conditional on the rest.
 pub type Store<T: Owned + Copy> {
   pub readonly values: List<T>,
   pub readonly item_count: Size,
@@ -49,7 +50,7 @@ pub fn Store.items(self) -> [T] { @values[..@item_count] }
 
 // Combines the legs' values from left to right.
 pub fn Store.join(self, legs: [Leg]) -> T {
-  require legs.size > 0
+  require legs.size > 0 and every leg in legs { 0 <= leg.slot < @values.size }
   spec start = legs[0].start
   spec end = legs[legs.size - 1].end
   spec is_route = covers(legs, start, end) and every leg in legs { @has(leg) }
@@ -78,8 +79,14 @@ pub fn Store.join(self, legs: [Leg]) -> T {
   summary
 }
 
+// Whether the slots of a row's units have been filled.
+fn Store.has_row(self, place: Place, size: Size) -> Bool {
+  place.fits(size) and place.units + size <= @values.size
+}
+
 // Adds a row's results, in the order that its layout keeps them.
 fn Store.fill(edit self, layout: Layout, place: Place) {
+  require @has_row(place, layout.size) and @values.size == place.results
   spec row = place.row()
   spec is_ready = (old self).is_ready(row, layout.size, row.results)
   claim @values.size == old @values.size + layout.stored
@@ -94,6 +101,7 @@ fn Store.fill(edit self, layout: Layout, place: Place) {
 }
 
 fn Store.add_every_range(edit self, place: Place, size: Size) {
+  require @has_row(place, size)
   spec row = place.row()
   spec is_ready = (old self).is_ready(row, size, row.results)
   claim @values.size == old @values.size + long_ranges(size)
@@ -108,6 +116,7 @@ fn Store.add_every_range(edit self, place: Place, size: Size) {
 }
 
 fn Store.fill_level(edit self, level: Level, place: Place) {
+  require @has_row(place, level.units()) and @values.size == place.results
   spec row = place.row()
   spec is_ready = (old self).is_ready(row, level.size(), row.results)
   claim @values.size == old @values.size + level.stored()
@@ -131,6 +140,7 @@ fn Store.fill_level(edit self, level: Level, place: Place) {
 }
 
 fn Store.fill_blocks(edit self, level: Level, place: Place) {
+  require @has_row(place, level.units()) and @values.size == place.results + level.block_offset(0)
   spec row = place.row()
   spec is_ready = (old self).is_ready(row, level.size(), row.block(level, 0).results)
   claim @values.size == old @values.size + level.totals.size * level.block.stored
@@ -149,7 +159,7 @@ fn Store.fill_blocks(edit self, level: Level, place: Place) {
 }
 
 fn Store.add_runs(edit self, level: Level, place: Place) {
-  require level.has_runs
+  require level.has_runs and @has_row(place, level.units())
   spec row = place.row()
   spec is_ready = (old self).is_ready(row, level.size(), row.results)
   claim @values.size == old @values.size + level.in_runs()
@@ -174,8 +184,9 @@ fn Store.add_runs(edit self, level: Level, place: Place) {
 
 // Adds this many results that end at a point, each a unit longer than the last.
 fn Store.add_leftward_run(edit self, place: Place, end: Int, count: Size) {
+  require count < end and 0 <= place.units <= @values.size - end
   spec row = place.row()
-  spec is_ready = count < end and (old self).has_units(row, end)
+  spec is_ready = (old self).has_units(row, end)
   claim @values.size == old @values.size + count
   claim Operation.apply.calls.size == count
   claim if is_ready { @has_leftward_run(row, end, count, old @values.size) }
@@ -193,8 +204,9 @@ fn Store.add_leftward_run(edit self, place: Place, end: Int, count: Size) {
 
 // Adds this many results that start at a point, each a unit longer than the last.
 fn Store.add_rightward_run(edit self, place: Place, start: Int, count: Size) {
+  require start >= 0 and 0 <= place.units < @values.size - start - count
   spec row = place.row()
-  spec is_ready = start >= 0 and (old self).has_units(row, start + count + 1)
+  spec is_ready = (old self).has_units(row, start + count + 1)
   claim @values.size == old @values.size + count
   claim Operation.apply.calls.size == count
   claim if is_ready { @has_rightward_run(row, start, count, old @values.size) }
@@ -211,6 +223,7 @@ fn Store.add_rightward_run(edit self, place: Place, start: Int, count: Size) {
 }
 
 fn Store.add_totals(edit self, level: Level, place: Place) {
+  require @has_row(place, level.units()) and @values.size >= place.results + level.totals_offset()
   spec row = place.row()
   spec is_ready = (old self).is_ready(row, level.size(), row.totals(level).units)
     and (old self).has_longest_runs(level, row, level.totals.size)
@@ -228,11 +241,12 @@ fn Store.add_totals(edit self, level: Level, place: Place) {
 }
 
 fn Store.add_total(edit self, level: Level, place: Place, block: Size) {
+  require @has_row(place, level.units()) and @values.size >= place.results + level.totals_offset()
+  require block < level.blocks()
   spec row = place.row()
   spec start = level.point(block)
   spec end = level.point(block + 1)
-  spec is_ready = block < level.totals.size
-    and (old self).has_units(row, level.size())
+  spec is_ready = (old self).has_units(row, level.size())
     and (old self).has_longest_runs(level, row, level.totals.size)
   claim @values.size == old @values.size + 1
   claim Operation.apply.calls.size == level.calls_per_total()
