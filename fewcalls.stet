@@ -60,7 +60,7 @@ pub fn Plan.size(self) -> Size { @layout.size }
 pub fn Plan.stored(self) -> Int { @layout.stored }
 
 // No query makes more combining calls than this.
-pub fn Plan.max_calls(self) -> Int { max(@layout.max_pieces - 1, 0) }
+pub fn Plan.max_calls(self) -> Int { max(@layout.max_pieces, 1) - 1 }
 
 // Exactly how many combining calls it takes to make the stored results.
 pub fn Plan.calls_to_build(self) -> Int { @layout.calls_to_build }

@@ -5,20 +5,27 @@
 // levels above. A row of n units has n + 1 points, numbered from 0, and a range runs from one point
 // to a later one.
 
-must only panic explicitly
+must not panic
 
 pub const max_size = 1 << 56  // This is the largest Size.
 
 // Half of what an Int holds, so that a few sizes can be added to it.
 const max_count = 1 << 62
 
+// A Size can be halved this many times at most, so no layout needs more levels.
+pub const max_height = 56
+
+// How many levels are nested in one another. It's what limits the depth of each recursion.
+pub type Height = Int where 0 <= it <= max_height
+
 pub type Layout {
   pub readonly size: Size,  // This counts units.
   pub readonly shape: Shape,
+  pub readonly height: Height,
   pub readonly max_pieces: Int,
   pub readonly stored: Int,
   pub readonly calls_to_build: Int,
-}
+} where if shape is :divided(level) { level.height == height }
   claim @max_pieces >= 0 and 0 <= @stored <= @calls_to_build
   claim match @shape {
     :bare => @max_pieces == @size and @stored == 0 and @calls_to_build == 0
@@ -50,25 +57,36 @@ pub data Level {
   // Whether the summaries that run outward from each divider are stored. With them, one piece
   // reaches a divider from any point. Without them, it takes a piece for each unit.
   has_runs: Bool,
+  height: Height,
 }
-  // These keep every point, offset and count from overflowing.
-  where head.size + totals.size * (block.size + 2) + tail.size + 2 <= max_size,
+  // The level is higher than its parts.
+  where head.height < height,
+    block.height < height,
+    tail.height < height,
+    totals.height < height,
+    // These keep every point, offset and count from overflowing.
+    head.size + totals.size * (block.size + 2) + tail.size + 2 <= max_size,
     totals.max_pieces <= max_size,
     head.calls_to_build + totals.size * block.calls_to_build + tail.calls_to_build
       <= max_count - totals.calls_to_build
 
+// The height of a level that has these parts.
+pub fn height_above(head: Layout, block: Layout, tail: Layout, totals: Layout) -> Int {
+  1 + max(max(head.height, block.height), max(tail.height, totals.height))
+}
+
 pub fn Layout.bare(size: Size) -> Layout {
-  Layout { size, shape: :bare, max_pieces: size, stored: 0, calls_to_build: 0 }
+  Layout { size, shape: :bare, height: 0, max_pieces: size, stored: 0, calls_to_build: 0 }
 }
 
 // Returns none if there are more ranges than an Int can count.
 pub fn Layout.every_range(size: Size) -> Layout? {
   stored = try Int.of(i128(size) * (size - 1) / 2)
-  Layout { size, shape: :every_range, max_pieces: 1, stored, calls_to_build: stored }
+  Layout { size, shape: :every_range, height: 0, max_pieces: 1, stored, calls_to_build: stored }
 }
 
 pub fn Layout.divided(take level: Level) -> Layout {
-  Level { head, block, tail, totals, has_runs } = level
+  Level { head, block, tail, totals, has_runs, .. } = level
   blocks = level.blocks()
 
   // A total extends its block's longest run, if there is one.
@@ -81,6 +99,7 @@ pub fn Layout.divided(take level: Level) -> Layout {
     + totals.calls_to_build
   Layout {
     size: level.units(),
+    height: level.height,
     max_pieces: level.max_pieces(),
     stored: level.upper_offset() + totals.stored,
     calls_to_build,

@@ -1,7 +1,7 @@
 // One layout serves many rows, such as all the blocks of a level, so a Place says which row is
 // meant. All the values are in one list, with the items first, and a slot is a position in it.
 
-must only panic explicitly
+must not panic
 
 import ./layout { Level, max_size }
 

@@ -4,11 +4,11 @@
 // More pieces never need more storage. That's because each cut that's tried for one limit is tried
 // for every higher one, or is passed over only when it can't win.
 
-must only panic explicitly
+must not panic
 
-import ./layout { Layout, Level, max_size, pieces_to_dividers, run_results }
-
-const max_halvings = 56  // A Size can be halved this many times at most.
+import ./layout {
+  Height, Layout, Level, height_above, max_height, max_size, pieces_to_dividers, run_results,
+}
 
 // Remembers the best layout for each size and limit on pieces, since the levels share most of them.
 pub type Planner { best: Map<(Size, Size), Frozen<Layout>> = Map() }
@@ -26,12 +26,8 @@ pub fn Planner.smallest(edit self, size: Size, max_pieces: Size) -> Frozen<Layou
   claim if result is some(layout) { layout.calls_to_build <= layout.stored + size }
   claim (result is none) == ((max_pieces == 0 and size > 0) or (max_pieces == 1 and size > 1 << 32))
   claim terminates
-  decreases (size, 4)
 
-  // allow(deep-input): a row's parts are a fraction of its size, so the depth is logarithmic.
-  if size <= max_pieces or max_pieces >= 2 { return @remembered(size, max_pieces) }
-  if max_pieces == 0 { return none }
-  Frozen.of(try Layout.every_range(size))
+  @smallest_within(size, max_pieces, max_height)
 }
 
 // Finds the lowest limit on pieces whose layout fits, by bisection. A bare layout always does.
@@ -53,56 +49,77 @@ pub fn Planner.fewest_pieces(edit self, size: Size, max_stored: Size) -> Frozen<
   best
 }
 
-fn Planner.remembered(edit self, size: Size, max_pieces: Size) -> Frozen<Layout> {
-  proved require size <= max_pieces or max_pieces >= 2
+// From here on, `levels` is how many more levels there's room for. A row's parts are half its size
+// at most, so that never runs out.
+fn Planner.smallest_within(
+  edit self,
+  size: Size,
+  max_pieces: Size,
+  levels: Height,
+) -> Frozen<Layout>? {
+  proved require halvings(size) <= levels
+  claim if result is some(layout) { layout.size == size and layout.max_pieces <= max_pieces }
+  claim if result is some(layout) and max_pieces >= 2 { suits(layout, size, max_pieces) }
+  claim if result is some(layout) {
+    layout.calls_to_build <= layout.stored + size and layout.height <= halvings(size)
+  }
+
+  claim (result is none) == ((max_pieces == 0 and size > 0) or (max_pieces == 1 and size > 1 << 32))
+  decreases 5 * levels + 4
+
+  if size <= max_pieces or max_pieces >= 2 { return @remembered(size, max_pieces, levels) }
+  if max_pieces == 0 { return none }
+  Frozen.of(try Layout.every_range(size))
+}
+
+fn Planner.remembered(edit self, size: Size, max_pieces: Size, levels: Height) -> Frozen<Layout> {
+  proved require (size <= max_pieces or max_pieces >= 2) and halvings(size) <= levels
   claim suits(result, size, max_pieces)
-  decreases (size, 3)
+  decreases 5 * levels + 3
 
   key = (size, min(size, max_pieces))
   if @best.get(key) is some(known) { return known }
-  layout = Frozen.of(if size <= max_pieces { Layout.bare(size) } else { @search(size, max_pieces) })
+  layout = Frozen.of(
+    if size <= max_pieces { Layout.bare(size) } else { @search(size, max_pieces, levels) }
+  )
   @best[key] = layout
   layout
 }
 
-fn Planner.search(edit self, size: Size, max_pieces: Size) -> Layout {
-  proved require 2 <= max_pieces < size
+fn Planner.search(edit self, size: Size, max_pieces: Size, levels: Height) -> Layout {
+  proved require 2 <= max_pieces < size and halvings(size) <= levels
   claim suits(result, size, max_pieces)
-  decreases (size, 2)
+  decreases 5 * levels + 2
 
   var best: Layout? = none
-  @try_walks(size, max_pieces, edit best)
-  if max_pieces >= 3 { @try_runs(size, max_pieces, edit best) }
+  @try_walks(size, max_pieces, levels, edit best)
+  if max_pieces >= 3 { @try_runs(size, max_pieces, levels, edit best) }
 
   // One divider in the middle always works, and its runs alone store size - 2 results.
   if best is some(found) and found.stored <= size - 2 { return found }
-  halved = @halved(size, max_pieces)
+  halved = @halved(size, max_pieces, levels)
   if best is some(found) and found.stored <= halved.stored { found } else { halved }
 }
 
-fn Planner.halved(edit self, size: Size, max_pieces: Size) -> Layout {
-  proved require 2 <= max_pieces < size
+fn Planner.halved(edit self, size: Size, max_pieces: Size, levels: Height) -> Layout {
+  proved require 2 <= max_pieces < size and halvings(size) <= levels
   claim suits(result, size, max_pieces)
-  decreases (size, 1)
+  decreases 5 * levels + 1
 
-  proof halvings_rise((size - 2) / 2, size / 2)
-  proof halvings_rise((size - 1) / 2, size / 2)
-  Layout.divided(Level {
-    head: @remembered((size - 2) / 2, max_pieces),
-    block: @remembered(0, max_pieces),
-    tail: @remembered((size - 1) / 2, max_pieces),
-    totals: @remembered(0, max_pieces),
-    has_runs: true,
-  })
+  head = @remembered((size - 2) / 2, max_pieces, levels - 1)
+  tail = @remembered((size - 1) / 2, max_pieces, levels - 1)
+  empty = @remembered(0, max_pieces, levels - 1)
+  height = height_above(head, empty, tail, empty)
+  Layout.divided(Level { head, block: empty, tail, totals: empty, has_runs: true, height })
 }
 
 // Tries the cuts that store only totals, from the widest blocks that the limit allows. Blocks of
 // two have no runs to leave out, so try_runs has those.
-fn Planner.try_walks(edit self, size: Size, max_pieces: Size, edit best: Layout?) {
-  proved require 2 <= max_pieces < size
+fn Planner.try_walks(edit self, size: Size, max_pieces: Size, levels: Height, edit best: Layout?) {
+  proved require 2 <= max_pieces < size and halvings(size) <= levels
   proved require is_within(best, size, max_pieces)
   claim is_within(best, size, max_pieces)
-  decreases (size, 1)
+  decreases 5 * levels + 1
 
   var width = max_pieces / 2 + 1
   while width >= 3 {
@@ -112,18 +129,24 @@ fn Planner.try_walks(edit self, size: Size, max_pieces: Size, edit best: Layout?
 
     // The narrowest blocks of that number leave the most pieces for their totals.
     width = max(3, (size + 2).ceil_div(blocks + 2))
-    @try_cut(size, max_pieces, Cut { blocks, block_size: width - 2, has_runs: false }, edit best)
+    @try_cut(
+      size,
+      max_pieces,
+      levels,
+      Cut { blocks, block_size: width - 2, has_runs: false },
+      edit best,
+    )
     width -= 1
   }
 }
 
 // Tries the cuts that store runs. Even if the totals get only one piece, the best width is near the
 // square root of the size. Close widths store nearly the same, so the steps between them grow.
-fn Planner.try_runs(edit self, size: Size, max_pieces: Size, edit best: Layout?) {
-  proved require 2 <= max_pieces < size
+fn Planner.try_runs(edit self, size: Size, max_pieces: Size, levels: Height, edit best: Layout?) {
+  proved require 2 <= max_pieces < size and halvings(size) <= levels
   proved require is_within(best, size, max_pieces)
   claim is_within(best, size, max_pieces)
-  decreases (size, 1)
+  decreases 5 * levels + 1
 
   widest = 2 * size.isqrt() + 2
   var width = 2
@@ -132,7 +155,13 @@ fn Planner.try_runs(edit self, size: Size, max_pieces: Size, edit best: Layout?)
     for spare in 1..=2 {
       blocks = size / width - spare
       if blocks < 1 { continue }
-      @try_cut(size, max_pieces, Cut { blocks, block_size: width - 2, has_runs: true }, edit best)
+      @try_cut(
+        size,
+        max_pieces,
+        levels,
+        Cut { blocks, block_size: width - 2, has_runs: true },
+        edit best,
+      )
     }
 
     width += 1 + width / 8
@@ -141,11 +170,19 @@ fn Planner.try_runs(edit self, size: Size, max_pieces: Size, edit best: Layout?)
 
 // Replaces the best layout if this cut stores less. It gives up as soon as the parts so far store
 // too much, which saves planning the others.
-fn Planner.try_cut(edit self, size: Size, max_pieces: Size, cut: Cut, edit best: Layout?) {
-  proved require 2 <= max_pieces < size and cut.blocks * (cut.block_size + 2) <= size - 2
+fn Planner.try_cut(
+  edit self,
+  size: Size,
+  max_pieces: Size,
+  levels: Height,
+  cut: Cut,
+  edit best: Layout?,
+) {
+  proved require 2 <= max_pieces < size and halvings(size) <= levels
+  proved require cut.blocks * (cut.block_size + 2) <= size - 2 and cut.block_size <= size / 2
   proved require is_within(best, size, max_pieces)
   claim is_within(best, size, max_pieces)
-  decreases (size, 0)
+  decreases 5 * levels
 
   Cut { blocks, block_size, has_runs } = cut
   ends = size - 2 - blocks * (block_size + 2)
@@ -156,30 +193,32 @@ fn Planner.try_cut(edit self, size: Size, max_pieces: Size, cut: Cut, edit best:
   var room = to_beat(size, best) - blocks - run_results(has_runs, ends, blocks, block_size)
   if room <= 0 { return }
 
-  block = @remembered(block_size, max_pieces)
+  block = @remembered(block_size, max_pieces, levels - 1)
   room -= blocks * block.stored
   if room <= 0 { return }
 
-  totals = @smallest(blocks, max_pieces - reach) else return
+  totals = @smallest_within(blocks, max_pieces - reach, levels - 1) else return
   room -= totals.stored
   if room <= 0 { return }
 
-  head = @remembered(head_size, max_pieces)
-  tail = @remembered(tail_size, max_pieces)
+  head = @remembered(head_size, max_pieces, levels - 1)
+  tail = @remembered(tail_size, max_pieces, levels - 1)
   if head.stored + tail.stored >= room { return }
-  best = Layout.divided(Level { head, block, tail, totals, has_runs })
+  height = height_above(head, block, tail, totals)
+  best = Layout.divided(Level { head, block, tail, totals, has_runs, height })
 }
 
 // Until a cut is found, the one to beat is halving. That stores less than a result for each unit on
 // each level.
-fn to_beat(size: Size, best: Layout?) -> Int { best?.stored else (size * max_halvings) }
+fn to_beat(size: Size, best: Layout?) -> Int { best?.stored else (size * max_height) }
 
 spec fn is_within(best: Layout?, size: Int, max_pieces: Int) -> Bool {
   if best is some(layout) {
     layout.size == size
       and layout.max_pieces <= max_pieces
-      and layout.stored < size * max_halvings
+      and layout.stored < size * max_height
       and layout.calls_to_build <= layout.stored + size
+      and layout.height <= halvings(size)
   } else {
     true
   }
@@ -189,24 +228,27 @@ spec fn is_within(best: Layout?, size: Int, max_pieces: Int) -> Bool {
 spec fn suits(layout: Layout, size: Int, max_pieces: Int) -> Bool {
   layout.size == size
     and layout.max_pieces <= max_pieces
-    and layout.stored <= size * halvings(size) <= size * max_halvings
+    and layout.stored <= size * halvings(size) <= size * max_height
     and layout.calls_to_build <= layout.stored + size
+    and layout.height <= halvings(size)
     and if size <= max_pieces { layout.calls_to_build == 0 }
 }
 
 // How many times a size can be halved, which is its base-2 logarithm, rounded down.
 pub spec fn halvings(size: Int) -> Int {
   claim result >= 0 and if size >= 1 { 1 << result <= size < 2 << result }
-  claim if size <= max_size { result <= max_halvings }
+  claim if size <= max_size { result <= max_height }
   decreases size
 
   if size < 2 { 0 } else { 1 + halvings(size / 2) }
 }
 
 proof fn halvings_rise(less: Int, more: Int) {
-  require less <= more
-  decreases more
-  claim halvings(less) <= halvings(more)
+  about halvings(less), halvings(more)
 
-  if less >= 2 { halvings_rise(less / 2, more / 2) }
+  decreases max(more, 0)
+
+  claim if less <= more { halvings(less) <= halvings(more) }
+
+  if 2 <= less <= more { halvings_rise(less / 2, more / 2) }
 }

@@ -1,18 +1,7 @@
 // This file is only here for its proofs, and the package's users can't import it.
 
-// This covers the whole package. It can't go in fewcalls.stet, or each user's release would have to
-// prove the store's guards again for its own type of item, which is slow and can fail.
-must only panic explicitly
-
-import ./fewcalls { Limit, Plan, Ranges }
+import ./fewcalls { Limit, Ranges }
 import ./operation { Operation }
-
-// Generic code is proved for the types that it's given. This gives it one that owns memory, with
-// any combining function.
-pub fn use_texts(take items: List<Text>, take combine: fn(Text, Text) -> Text, limit: Limit) {
-  _ = Ranges.new(items, combine, limit).summary(0, items.size)
-  _ = Plan.new(items.size, limit).build(items, combine).pieces(0, items.size).size
-}
 
 // The summary of a range never comes from an item outside it, and never overlooks one inside it.
 // This is said without the package's own terms, and shows that its claims about associative
@@ -46,4 +35,47 @@ proof fn fold_is_highest(operation: Operation<Int>, items: [Int], start: Int, en
   claim operation.fold(items, start, end) is some(value) and is_highest(value, items, start, end)
 
   if end > start + 1 { fold_is_highest(operation, items, start, end - 1) }
+}
+
+// A sum of Ints can overflow, so it isn't associative. Even so, a summary that's returned is the
+// exact total of its range.
+pub fn total(items: [Int], limit: Limit, start: Int, end: Int) -> Int {
+  claim if 0 <= start < end <= items.size <= 1 << 32 { succeeds }
+  claim if succeeds {
+    0 <= start < end <= items.size and result == items[start..end].sum()
+  }
+
+  summary = Ranges<Int>.new(items, add, limit).summary(start, end)
+  proof grouping_is_total(adding(), summary, items, start, end)
+  summary
+}
+
+fn add(left: Int, right: Int) -> Int { left + right }
+
+fn adding() -> Operation<Int> { Operation<Int>.new(add) }
+
+proof fn grouping_is_total(
+  operation: Operation<Int>,
+  value: Int,
+  items: [Int],
+  start: Int,
+  end: Int,
+) {
+  require identical(operation, adding()), 0 <= start < end <= items.size
+  decreases end - start
+  claim if operation.groups(value, items, start, end) { value == items[start..end].sum() }
+
+  prove every middle in start + 1..end {
+    every left: Int {
+      every right: Int {
+        if operation.groups(left, items, start, middle)
+            and operation.groups(right, items, middle, end) {
+          left + right == items[start..end].sum()
+        }
+      }
+    }
+  } by {
+    grouping_is_total(operation, left, items, start, middle)
+    grouping_is_total(operation, right, items, middle, end)
+  }
 }

@@ -1,6 +1,6 @@
 // Finds the stored pieces that make up a range.
 
-must only panic explicitly
+must not panic
 
 import ./contents { is_level_result, is_unit, offers }
 import ./layout { Layout, Level, every_range_offset, max_size }
@@ -34,6 +34,7 @@ pub fn route(layout: Layout, start: Int, end: Int) -> List<Leg> {
 fn cross(layout: Layout, place: Place, start: Int, end: Int, edit legs: List<Leg>) {
   proved require 0 <= start <= end <= layout.size and place.fits(layout.size)
   proved require place.results + layout.stored <= max_size
+  decreases 2 * layout.height + 1
   claim continues(old legs, legs, place.row(), start, end)
   claim legs.size <= old legs.size + layout.max_pieces
   claim every leg in legs { (old legs).has(leg) or offers(layout, place.row(), leg) }
@@ -48,6 +49,7 @@ fn cross(layout: Layout, place: Place, start: Int, end: Int, edit legs: List<Leg
 fn cross_level(level: Level, place: Place, start: Int, end: Int, edit legs: List<Leg>) {
   proved require 0 <= start <= end <= level.size() and place.fits(level.size())
   proved require place.results + level.stored() <= max_size
+  decreases 2 * level.height
   claim continues(old legs, legs, place.row(), start, end)
   claim legs.size <= old legs.size + level.most_pieces()
   claim every leg in legs {

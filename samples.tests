@@ -1,6 +1,6 @@
 // Layouts for the other tests.
 
-import ./layout { Layout, Level }
+import ./layout { Layout, Level, height_above }
 
 pub fn bare(size: Size) -> Layout { Layout.bare(size) }
 
@@ -21,6 +21,7 @@ pub fn divided(
     tail: Frozen.of(tail),
     totals: Frozen.of(totals),
     has_runs,
+    height: height_above(head, block, tail, totals),
   })
 }
 

@@ -87,6 +87,7 @@ fn Store.has_row(self, place: Place, size: Size) -> Bool {
 // Adds a row's results, in the order that its layout keeps them.
 fn Store.fill(edit self, layout: Layout, place: Place) {
   require @has_row(place, layout.size) and @values.size == place.results
+  decreases 3 * layout.height + 2
   spec row = place.row()
   spec is_ready = (old self).is_ready(row, layout.size, row.results)
   claim @values.size == old @values.size + layout.stored
@@ -117,6 +118,7 @@ fn Store.add_every_range(edit self, place: Place, size: Size) {
 
 fn Store.fill_level(edit self, level: Level, place: Place) {
   require @has_row(place, level.units()) and @values.size == place.results
+  decreases 3 * level.height + 1
   spec row = place.row()
   spec is_ready = (old self).is_ready(row, level.size(), row.results)
   claim @values.size == old @values.size + level.stored()
@@ -141,6 +143,7 @@ fn Store.fill_level(edit self, level: Level, place: Place) {
 
 fn Store.fill_blocks(edit self, level: Level, place: Place) {
   require @has_row(place, level.units()) and @values.size == place.results + level.block_offset(0)
+  decreases 3 * level.height
   spec row = place.row()
   spec is_ready = (old self).is_ready(row, level.size(), row.block(level, 0).results)
   claim @values.size == old @values.size + level.totals.size * level.block.stored
