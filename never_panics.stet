@@ -1,8 +1,8 @@
 // This file is only here for its proofs. It shows that none of the package's own code can panic.
 //
-// The next line covers every module that's imported. It can't go in fewcalls.stet, since each
-// user's release would then have to prove the store's guards again for its own type of item, and
-// that fails. In proved.stet, it would make `stet add` take over twice as long.
+// The next line covers every module that's imported. In fewcalls.stet, it would have each user's
+// release prove the store's claims again for its own type of item, which takes long searches. In
+// proved.stet, it would make `stet add` take over twice as long.
 must not panic
 
 import ./fewcalls { Limit, Plan, Ranges }

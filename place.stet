@@ -27,7 +27,7 @@ pub fn Place.fits(self, size: Int) -> Bool {
 }
 
 // Where one of the row's points is among the items.
-fn Place.position(self, point: Int) -> Int {
+pub fn Place.position(self, point: Int) -> Int {
   require @fits(point)
 
   @origin + point * @scale

@@ -32,8 +32,8 @@ pub fn route(layout: Layout, start: Int, end: Int) -> List<Leg> {
 
 // Adds the legs from one of a row's points to another.
 fn cross(layout: Layout, place: Place, start: Int, end: Int, edit legs: List<Leg>) {
-  proved require 0 <= start <= end <= layout.size and place.fits(layout.size)
-  proved require place.results + layout.stored <= max_size
+  require 0 <= start <= end <= layout.size and place.fits(layout.size)
+  require place.results + layout.stored <= max_size
   decreases 2 * layout.height + 1
   claim continues(old legs, legs, place.row(), start, end)
   claim legs.size <= old legs.size + layout.max_pieces
@@ -47,8 +47,8 @@ fn cross(layout: Layout, place: Place, start: Int, end: Int, edit legs: List<Leg
 }
 
 fn cross_level(level: Level, place: Place, start: Int, end: Int, edit legs: List<Leg>) {
-  proved require 0 <= start <= end <= level.size() and place.fits(level.size())
-  proved require place.results + level.stored() <= max_size
+  require 0 <= start <= end <= level.units() and place.fits(level.units())
+  require place.results + level.upper_offset() + level.totals.stored <= max_size
   decreases 2 * level.height
   claim continues(old legs, legs, place.row(), start, end)
   claim legs.size <= old legs.size + level.most_pieces()
@@ -83,7 +83,7 @@ fn cross_level(level: Level, place: Place, start: Int, end: Int, edit legs: List
 }
 
 fn first_divider_from(level: Level, point: Int) -> Int {
-  proved require point <= level.point(level.totals.size)
+  require point <= level.divider(level.totals.size)
   claim 0 <= result <= level.totals.size and point <= level.point(result)
   claim result == 0 or level.point(result - 1) < point
 
@@ -91,7 +91,7 @@ fn first_divider_from(level: Level, point: Int) -> Int {
 }
 
 fn last_divider_up_to(level: Level, point: Int) -> Int {
-  proved require point >= level.point(0)
+  require point >= level.divider(0)
   claim 0 <= result <= level.totals.size and level.point(result) <= point
   claim result == level.totals.size or point < level.point(result + 1)
 
@@ -100,7 +100,7 @@ fn last_divider_up_to(level: Level, point: Int) -> Int {
 
 // Goes between a point and the divider next to it, by that divider's run if it has one.
 fn reach(level: Level, place: Place, start: Int, end: Int, run: Int, edit legs: List<Leg>) {
-  proved require 0 <= start <= end and place.fits(end) and 0 <= run <= 1 << 62
+  require 0 <= start <= end and place.fits(end) and 0 <= run <= 1 << 62
   claim continues(old legs, legs, place.row(), start, end)
   claim legs.size <= old legs.size + if level.has_runs { 1 } else { end - start }
   claim every leg in legs {
@@ -118,7 +118,7 @@ fn reach(level: Level, place: Place, start: Int, end: Int, run: Int, edit legs: 
 
 // Takes one leg, from the run at this offset. A run doesn't repeat its first unit.
 fn jump(place: Place, start: Int, end: Int, run: Int, edit legs: List<Leg>) {
-  proved require 0 <= start <= end and place.fits(end) and 0 <= run <= 1 << 62
+  require 0 <= start <= end and place.fits(end) and 0 <= run <= 1 << 62
   claim continues(old legs, legs, place.row(), start, end)
   claim legs.size <= old legs.size + 1
   claim every leg in legs {
@@ -128,26 +128,21 @@ fn jump(place: Place, start: Int, end: Int, run: Int, edit legs: List<Leg>) {
   }
 
   if end - start < 2 { return walk(place, start, end, edit legs) }
-  legs.push(Leg.new(place, start, end, place.results + run + end - start - 2))
+  slot = place.results + run + end - start - 2
+  legs.push(Leg { start: place.position(start), end: place.position(end), slot })
 }
 
 // Takes a leg for each unit.
 fn walk(place: Place, start: Int, end: Int, edit legs: List<Leg>) {
-  proved require 0 <= start <= end and place.fits(end)
+  require 0 <= start <= end and place.fits(end)
   claim continues(old legs, legs, place.row(), start, end)
   claim legs.size == old legs.size + end - start
   claim every leg in legs { (old legs).has(leg) or is_step(place.row(), start, end, leg) }
 
   for unit in start..end {
-    legs.push(Leg.new(place, unit, unit + 1, place.units + unit))
+    slot = place.units + unit
+    legs.push(Leg { start: place.position(unit), end: place.position(unit + 1), slot })
   }
-}
-
-// The leg between two of a row's points.
-fn Leg.new(place: Place, start: Int, end: Int, slot: Int) -> Leg {
-  proved require place.fits(start) and place.fits(end)
-
-  Leg { start: place.origin + start * place.scale, end: place.origin + end * place.scale, slot }
 }
 
 // Wherever the legs began, if they had got to one of a row's points, they've now got to the other.

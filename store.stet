@@ -8,9 +8,9 @@ import ./operation { Operation }
 import ./place { Place, Row, Span }
 import ./route { Leg, covers }
 
-// There's no `proved require` here, or on a function that's called from here. Each user's release
-// would have to prove one of those again, for its own type of item. So what the guards need is in a
-// plain `require`, and the claims are conditional on the rest.
+// There's no `proved require` here, or in the places and routes. A user's release would have to
+// prove one of those again, for its own type of item, and that has broken it. So what the guards
+// need is in a plain `require`, and the claims are conditional on the rest.
 pub type Store<T: Owned + Copy> {
   pub readonly values: List<T>,
   pub readonly item_count: Size,

@@ -10,7 +10,11 @@ trap 'rm -rf "$project"' EXIT
 cd "$project"
 
 stet new . tool empty
-stet add "$package" me/fewcalls
+stet add "$package" me/fewcalls > added 2>&1 || { cat added; exit 1; }
+cat added
+
+# Users are told of the guards in the generic code, which the README explains, and of no others.
+grep -q "has 11 unproved guards" added
 
 # The README's example comes first, followed by types of item that the package never uses itself.
 sed -n '/^```stet$/,/^```$/p' "$package/README.md" |
@@ -73,3 +77,33 @@ to 1
 1 o'clock
 the range 1..4 isn't inside 0..3
 END
+
+# A user can also prove, for their own type of item, that it can't panic and that a summary is right.
+rm src/example.stet
+cat > src/main.stet <<'END'
+must not panic
+
+import me/fewcalls { Ranges }
+
+data Run { score: F64, name: Text }
+
+fn better(left: Run, right: Run) -> Run { if right.score > left.score { right } else { left } }
+
+fn best(runs: Ranges<Run>, start: Int, end: Int) -> Run {
+  claim if succeeds { runs.summarizes(result, start, end) }
+
+  runs.summary(start, end)
+}
+
+fn main() {
+  runs = Ranges<Run>.new(
+    [Run { score: 1.5, name: "a" }, Run { score: 4.0, name: "b" }, Run { score: 2.0, name: "c" }],
+    better,
+    :calls(0),
+  )
+  Console.print("{best(runs, 0, 3).name} from {runs.pieces(0, 3).size} piece")
+}
+END
+
+stet release
+test "$(out/main)" = "b from 1 piece"
