@@ -33,6 +33,7 @@ TooManyResults is Shown {
 
 pub fn Plan.new(size: Size, limit: Limit) -> Plan fails TooManyResults {
   claim Operation.apply never called
+  claim terminates
   claim fails == (limit == :calls(0) and size > 1 << 32)
   claim if succeeds { result.size() == size and result.keeps_to(limit) }
 
@@ -160,6 +161,7 @@ pub data Piece<T> { start: Int, end: Int, summary: read T }
 pub fn Ranges.pieces(self, start: Int, end: Int) -> List<Piece<T>> fails BadRange {
   claim fails == not (0 <= start < end <= @plan.size())
   claim Operation.apply never called
+  claim terminates
   claim if succeeds { 1 <= result.size <= @plan.max_calls() + 1 }
   claim if succeeds {
     result[0].start == start and result[result.size - 1].end == end
