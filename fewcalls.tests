@@ -153,3 +153,20 @@ test "failures say what was wrong" {
   expect "{BadRange { start: 0, end: 5, size: 4 }}" == "the range 0..5 isn't inside 0..4"
   expect "{WrongSize { planned: 6, given: 7 }}" == "the plan is for 6 items, but there are 7"
 }
+
+type LongSize = Int where 200 < it <= 300_000
+
+test "for a long sequence too, allowing more calls never stores more" (size: LongSize, from: u8) {
+  needs = List.filled_by(6, more => Plan.new(size, :calls(Int(from) + more)).stored())
+  expect needs.reversed().is_sorted()
+}
+
+test "for a long sequence too, a limit on stored results gets the fewest calls that fit" (
+  size: LongSize,
+  tenths: u8,
+) {
+  stored = size * tenths / 10
+  plan = Plan.new(size, :stored(stored))
+  expect plan.stored() <= stored
+  expect plan.max_calls() == 0 or Plan.new(size, :calls(plan.max_calls() - 1)).stored() > stored
+}
