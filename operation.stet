@@ -58,21 +58,6 @@ pub spec fn Operation.groups(self, value: T, items: [T], start: Int, end: Int) -
   }
 }
 
-// Combining the groupings of two ranges that meet gives a grouping of both.
-pub proof fn Operation.groups_join(
-  self,
-  left: T,
-  right: T,
-  items: [T],
-  start: Int,
-  middle: Int,
-  end: Int,
-) {
-  claim if @groups(left, items, start, middle) and @groups(right, items, middle, end) {
-    if @combined(left, right) is some(value) { @groups(value, items, start, end) }
-  }
-}
-
 // If the operation is associative, every grouping gives what combining from left to right does.
 pub proof fn Operation.groups_fold(self, value: T, items: [T], start: Int, end: Int) {
   decreases end - start

@@ -277,14 +277,12 @@ fn Store.add_fold(edit self, first: Int, last: Int) {
   claim @spans == old @spans + [span]
   claim Operation.apply.calls.size == last - first
 
-  proof @joins(@values[first], @spans[first], first + 1)
   var total = @operation.apply(@values[first], @values[first + 1])
   for slot in first + 2..last + 1 {
     invariant if joined(@spans, first, slot - 1) is some(so_far) {
       @groups(total, so_far.start, so_far.end)
     }
 
-    proof @joins(total, joined(@spans, first, slot - 1), slot)
     total = @operation.apply(total, @values[slot])
   }
 
@@ -300,7 +298,6 @@ fn Store.add(edit self, left: Int, right: Int) {
   claim @spans == old @spans + [span]
   claim Operation.apply.calls.size == 1
 
-  proof @joins(@values[left], @spans[left], right)
   spans: ProofOnly<List<Span?>> = proof_only(@spans + [span])
   @values.push(@operation.apply(@values[left], @values[right]))
   @spans = spans

@@ -103,10 +103,6 @@ proof fn Store.joins(self, left: T, span: Span?, slot: Int) {
       @groups(value, both.start, both.end)
     }
   }
-
-  if span is some(a) and 0 <= slot < @spans.size and @spans[slot] is some(b) {
-    @operation.groups_join(left, @values[slot], @items(), a.start, a.end, b.end)
-  }
 }
 
 // A row's units meet one another.
