@@ -5,11 +5,13 @@
 - **Does the storage have to be the least possible?** The spec only asks that it's reported exactly. The package searches among evenly spaced dividing points, and an uneven layout may be a little smaller.
 
 ## Rules that must always hold
-1. A range's summary is what I'd get by combining its items from left to right, each one once, with no inverse and no identity.
+1. A range's summary is what I'd get by combining its items from left to right, each one once, with no inverse and no identity. If my function isn't quite associative, only the bracketing may differ.
 2. No query makes more combining calls than my limit.
-3. I'm told exactly how many results will be stored, before anything is combined.
+3. I'm told exactly how many results will be stored, and how many calls that takes, before anything is combined.
 4. If I limit the stored results, no more than that are stored.
 5. The pieces that are listed for a range are the ones that its query uses, and they cover it in order, with no gap and no overlap.
+6. The package's own code never panics or hangs.
+7. I can add the package to my project and release it, whatever my type of item is.
 
 ## Other rules
 - A limit on calls is a ceiling. A plan may need fewer, as when there are few items.

@@ -40,6 +40,7 @@ demo/main.stet is a longer program, which multiplies matrices.
 - `summary` and `pieces` fail with `BadRange` if the range is empty, backward or outside the items.
 - `combine` is kept, so it's a named function, which may have some arguments filled in, as in `multiply(_, _, modulus)`. It can't fail or use ports.
 - Float arithmetic is only nearly associative, so its summaries may round differently than a left-to-right loop does.
+- Building combines ranges that you may never ask for, and groups them in its own way. So a function that can overflow may panic where a left-to-right loop wouldn't.
 - Planning is quick for any sequence that fits in memory, but can take seconds or minutes from about 2^40 items.
 - Every limit can be met, except `:calls(0)` for over 2^32 items. That has more results than an Int can count, and fails with `TooManyResults`.
 
@@ -53,18 +54,25 @@ The builder picks evenly spaced dividing points, and stores the summaries that r
 Planning that many takes under 20 ms. Besides your own function's time, building takes some tens of nanoseconds a result, and a query of a few calls takes under a microsecond.
 
 ## What's proved
-These hold for every call that returns.
-- If the combining function is associative, a summary is what combining the range's items from left to right gives, each one once.
+With any combining function, for every call that returns:
+- A summary is what the range's items give under some way of bracketing them. So each is used once and in order, and no other is.
+- If the function is associative, that's what combining them from left to right gives. A sum of Ints can overflow, so it isn't associative, but it's proved separately to give the exact total.
+- A range's pieces cover it in order, with no gap or overlap. There are at most `max_calls() + 1`, and each holds its own range's summary, in the same sense.
+- A summary is what the listed pieces give when they're combined from left to right, and it takes one call fewer than there are pieces.
 - No query makes more calls than `max_calls()`, and a plan keeps to the limit that you gave it.
-- Planning combines nothing. Building then stores exactly `stored()` results, in exactly `calls_to_build()` calls.
-- A range's pieces cover it in order, with no gap or overlap. There are at most `max_calls() + 1`, and if the function is associative, each holds its own range's summary.
+- Planning combines nothing, and nor does a call that fails. `plan.build` and `Ranges.new` store exactly `stored()` results, in exactly `calls_to_build()` calls. That's at most one call for each result, and one more for each item.
+- If you allow at least one call, at most log2(size) results are stored for each item.
 - A call fails just in the cases that are listed above.
 
-The code is the same for every type of item. The proofs are checked for Int and Text with any combining function, and for the demo's matrices.
+Every call does return or fail, unless your function panics or never ends, or memory runs out. The package's own code can't panic, and its recursions have a limited depth.
 
-These are only tested:
-- `pieces` lists the very pieces that `summary` combines.
-- The storage is small, allowing more calls never stores more, and a limit on storage gets the fewest calls that any limit on calls would fit in it. The storage isn't always the least possible.
-- The package's own code doesn't panic. Its indexes and sums are checked at run time.
+### Where the proofs stop
+- The code is the same for every type of item, but the proofs are checked for Int and Text, with any combining function, and for the types in the demo and in test/large.stet.
+- Calls are counted in `Operation.apply`, which is the only place that calls your function.
+- Nothing checks that your function is associative. For the proofs, that includes its panics: if one way to group three values overflows, so does the other.
 
-Nothing checks that your function is associative. For the proofs, that includes its panics: if one way to group three values overflows, so does the other.
+`stet add` takes about half a minute, since it proves the planner's and the routes' guards again. It then reports 11 unproved guards. Those are in the generic code, and never_panics.stet proves for Int and Text that they can't fail. For your own type they're checked at run time, so that your release has nothing to prove. To have them proved too, write `must not panic` at the top of your main file. That covers your function as well.
+
+### Only tested
+- The storage is as small as the table says, allowing more calls never stores more, and a limit on storage gets the fewest calls that any limit on calls would fit in it. The storage isn't always the least possible.
+- Another project can add the package, release a program that uses it, and prove its claims for a type of its own (test/imported.sh).
