@@ -150,7 +150,9 @@ pub fn Ranges.summary(self, start: Int, end: Int) -> T fails BadRange {
   claim if fails { Operation.apply never called }
 
   // allow(slow-guard): importers would have to prove a `proved require` again, as store.stet says.
-  @store.join(@legs(start, end))
+  summary = @store.join(@legs(start, end))
+  proof @store.operation.groups_fold(summary, @items(), start, end)
+  summary
 }
 
 // An item or a stored result: the summary of the items in start..end.
@@ -181,6 +183,7 @@ pub fn Ranges.pieces(self, start: Int, end: Int) -> List<Piece<T>> fails BadRang
 
   var pieces = List<Piece<T>>()
   for leg in @legs(start, end) {
+    proof @store.operation.groups_fold(@store.values[leg.slot], @items(), leg.start, leg.end)
     pieces.push(Piece { start: leg.start, end: leg.end, summary: @store.values[leg.slot] })
   }
 
@@ -213,14 +216,6 @@ pub spec fn Ranges.joins(self, value: T, pieces: [Piece<T>]) -> Bool {
 }
 
 spec fn summaries<T: Owned + Copy>(pieces: [Piece<T>]) -> [T] { pieces.map(piece => piece.summary) }
-
-// Every grouping is a summary.
-proof fn Ranges.groups_summarize(self, value: T, start: Int, end: Int) {
-  about @summarizes(value, start, end)
-  claim if @store.groups(value, start, end) { @summarizes(value, start, end) }
-
-  @store.operation.groups_fold(value, @items(), start, end)
-}
 
 // The sequence has these items, and combines them with this function.
 spec fn Ranges.is_of(self, items: [T], operation: Operation<T>) -> Bool {
