@@ -8,7 +8,9 @@ must not panic
 
 import ./fewcalls { Limit, Plan, Ranges }
 
-// The proofs are checked for Int and Text, with any combining function.
+// A user's release may prove the package's claims again for its own type of item. So they're
+// checked here for each kind of type that the prover treats differently, with any combining
+// function.
 pub fn use_ints(take items: List<Int>, take combine: fn(Int, Int) -> Int, query: Query) {
   use(items, combine, query)
 }
@@ -16,6 +18,21 @@ pub fn use_ints(take items: List<Int>, take combine: fn(Int, Int) -> Int, query:
 pub fn use_texts(take items: List<Text>, take combine: fn(Text, Text) -> Text, query: Query) {
   use(items, combine, query)
 }
+
+pub fn use_optionals(take items: List<Int?>, take combine: fn(Int?, Int?) -> Int?, query: Query) {
+  use(items, combine, query)
+}
+
+pub fn use_trees(take items: List<Tree>, take combine: fn(Tree, Tree) -> Tree, query: Query) {
+  use(items, combine, query)
+}
+
+pub fn use_rules(take items: List<Rule>, take combine: fn(Rule, Rule) -> Rule, query: Query) {
+  use(items, combine, query)
+}
+
+pub type Tree = leaf(Int) | node(List<Tree>)
+pub data Rule { adjust: fn(Int) -> Int }
 
 pub data Query { limit: Limit, start: Int, end: Int }
 
