@@ -67,12 +67,12 @@ With any combining function, for every call that returns:
 Every call does return or fail, unless your function panics or never ends, or memory runs out. The package's own code can't panic, and its recursions have a limited depth.
 
 ### Where the proofs stop
-- The code is the same for every type of item, but the proofs are checked for Int and Text, with any combining function, and for the types in the demo and in test/large.stet.
+- The code is the same for every type of item, but the proofs are checked for a few: Int, Text, an optional, a tree and a record that holds a function, each with any combining function.
 - Calls are counted in `Operation.apply`, which is the only place that calls your function.
 - Nothing checks that your function is associative. For the proofs, that includes its panics: if one way to group three values overflows, so does the other.
 
-`stet add` takes about half a minute, since it proves the planner's and the routes' guards again. It then reports 11 unproved guards. Those are in the generic code, and never_panics.stet proves for Int and Text that they can't fail. For your own type they're checked at run time, so that your release has nothing to prove. To have them proved too, write `must not panic` at the top of your main file. That covers your function as well.
+`stet add` takes about half a minute, since it proves the planner's and the routes' guards again. It then reports 11 unproved guards. Those are in the generic code, and never_panics.stet proves for those few types that they can't fail. For your own type they're checked at run time, so that your release has nothing to prove. To have them proved too, write `must not panic` at the top of your main file. That covers your function as well.
 
 ### Only tested
 - The storage is as small as the table says, allowing more calls never stores more, and a limit on storage gets the fewest calls that any limit on calls would fit in it. The storage isn't always the least possible.
-- Another project can add the package, release a program that uses it, and prove its claims for a type of its own (test/imported.sh).
+- Another project can add the package, release a program that uses it, and prove its claims for a type of its own (test/imported.sh and test/any_item.sh).

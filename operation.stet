@@ -37,48 +37,122 @@ pub spec fn Operation.fold(self, items: [T], start: Int, end: Int) -> T? {
   @combined(@fold(items, start, end - 1), items[end - 1])
 }
 
+// A way of bracketing a range: a single item, or two parts that meet at a point.
+pub spec type Bracketing = item | pair(Bracketing, Int, Bracketing)
+
+// What the items in start..end give under this bracketing. It's none if the bracketing is of
+// another range, or if a call doesn't return.
+pub spec fn Operation.evaluate(
+  self,
+  bracketing: Bracketing,
+  items: [T],
+  start: Int,
+  end: Int,
+) -> T? {
+  claim if result is not none { 0 <= start < end <= items.size }
+
+  match bracketing {
+    :item => if 0 <= start < items.size and end == start + 1 { some(items[start]) } else { none }
+    :pair(left, middle, right) =>
+      @combined(@evaluate(left, items, start, middle), @evaluate(right, items, middle, end))
+  }
+}
+
 // The value is what the items in start..end give under some way of bracketing them. So each of them
 // is used once and in order, and no other is. This doesn't depend on what the operation does.
+//
+// The `any` is over bracketings and not over values of T, which the prover can't do for every type.
 pub spec fn Operation.groups(self, value: T, items: [T], start: Int, end: Int) -> Bool {
   opaque
 
-  decreases end - start
   claim if result { 0 <= start < end <= items.size }
 
-  if not (0 <= start < end <= items.size) { return false }
-  if end == start + 1 { return identical(value, items[start]) }
-  any middle in start + 1..end {
-    any left: T {
-      any right: T {
-        @groups(left, items, start, middle)
-          and @groups(right, items, middle, end)
-          and identical(@combined(left, right), some(value))
+  any bracketing: Bracketing {
+    identical(@evaluate(bracketing, items, start, end), some(value))
+  }
+}
+
+// Names the bracketing that `groups` asks for.
+proof fn Operation.groups_by(
+  self,
+  bracketing: Bracketing,
+  value: T,
+  items: [T],
+  start: Int,
+  end: Int,
+) {
+  claim if identical(@evaluate(bracketing, items, start, end), some(value)) {
+    @groups(value, items, start, end)
+  }
+}
+
+// Each item is a grouping of itself.
+pub proof fn Operation.groups_items(self, items: [T]) {
+  claim every at, item in items { @groups(item, items, at, at + 1) }
+
+  prove every at, item in items { @groups(item, items, at, at + 1) } by {
+    @groups_by(:item, item, items, at, at + 1)
+  }
+}
+
+// The groupings of two ranges that meet combine into a grouping of both.
+pub proof fn Operation.groups_join(
+  self,
+  left: T,
+  right: T,
+  items: [T],
+  start: Int,
+  middle: Int,
+  end: Int,
+) {
+  claim if @groups(left, items, start, middle)
+      and @groups(right, items, middle, end)
+      and @combined(left, right) is some(value) {
+    @groups(value, items, start, end)
+  }
+
+  if @combined(left, right) is some(value) {
+    prove every first: Bracketing {
+      every second: Bracketing {
+        if identical(@evaluate(first, items, start, middle), some(left))
+            and identical(@evaluate(second, items, middle, end), some(right)) {
+          @groups(value, items, start, end)
+        }
       }
+    } by {
+      @groups_by(:pair(first, middle, second), value, items, start, end)
     }
   }
 }
 
 // If the operation is associative, every grouping gives what combining from left to right does.
 pub proof fn Operation.groups_fold(self, value: T, items: [T], start: Int, end: Int) {
-  decreases end - start
   claim if @is_associative() and @groups(value, items, start, end) {
     identical(@fold(items, start, end), some(value))
   }
 
   if @is_associative() and 0 <= start < end <= items.size {
-    prove every middle in start + 1..end {
-      every left: T {
-        every right: T {
-          if @groups(left, items, start, middle) and @groups(right, items, middle, end) {
-            identical(@combined(left, right), @fold(items, start, end))
-          }
-        }
+    prove every bracketing: Bracketing {
+      if @evaluate(bracketing, items, start, end) is some(found) {
+        identical(@fold(items, start, end), some(found))
       }
     } by {
-      @groups_fold(left, items, start, middle)
-      @groups_fold(right, items, middle, end)
-      @folds_join(items, start, middle, end)
+      @evaluates_fold(bracketing, items, start, end)
     }
+  }
+}
+
+// The same, for one bracketing.
+proof fn Operation.evaluates_fold(self, bracketing: Bracketing, items: [T], start: Int, end: Int) {
+  require @is_associative()
+  claim if @evaluate(bracketing, items, start, end) is some(found) {
+    identical(@fold(items, start, end), some(found))
+  }
+
+  if bracketing is :pair(left, middle, right) and 0 <= start < middle < end <= items.size {
+    @evaluates_fold(left, items, start, middle)
+    @evaluates_fold(right, items, middle, end)
+    @folds_join(items, start, middle, end)
   }
 }
 

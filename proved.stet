@@ -1,7 +1,7 @@
 // This file is only here for its proofs, and the package's users can't import it.
 
 import ./fewcalls { Limit, Ranges }
-import ./operation { Operation }
+import ./operation { Bracketing, Operation }
 
 // The summary of a range never comes from an item outside it, and never overlooks one inside it.
 // This is said without the package's own terms, and shows that its claims about associative
@@ -46,7 +46,14 @@ pub fn total(items: [Int], limit: Limit, start: Int, end: Int) -> Int {
   }
 
   summary = Ranges<Int>.new(items, add, limit).summary(start, end)
-  proof grouping_is_total(adding(), summary, items, start, end)
+  prove every bracketing: Bracketing {
+    if adding().evaluate(bracketing, items, start, end) is some(value) {
+      value == items[start..end].sum()
+    }
+  } by {
+    bracketing_is_total(bracketing, adding(), items, start, end)
+  }
+
   summary
 }
 
@@ -54,28 +61,20 @@ fn add(left: Int, right: Int) -> Int { left + right }
 
 fn adding() -> Operation<Int> { Operation<Int>.new(add) }
 
-proof fn grouping_is_total(
+proof fn bracketing_is_total(
+  bracketing: Bracketing,
   operation: Operation<Int>,
-  value: Int,
   items: [Int],
   start: Int,
   end: Int,
 ) {
-  require identical(operation, adding()), 0 <= start < end <= items.size
-  decreases end - start
-  claim if operation.groups(value, items, start, end) { value == items[start..end].sum() }
+  require identical(operation, adding())
+  claim if operation.evaluate(bracketing, items, start, end) is some(value) {
+    value == items[start..end].sum()
+  }
 
-  prove every middle in start + 1..end {
-    every left: Int {
-      every right: Int {
-        if operation.groups(left, items, start, middle)
-            and operation.groups(right, items, middle, end) {
-          left + right == items[start..end].sum()
-        }
-      }
-    }
-  } by {
-    grouping_is_total(operation, left, items, start, middle)
-    grouping_is_total(operation, right, items, middle, end)
+  if bracketing is :pair(left, middle, right) {
+    bracketing_is_total(left, operation, items, start, middle)
+    bracketing_is_total(right, operation, items, middle, end)
   }
 }

@@ -32,6 +32,7 @@ pub fn Store.new(layout: Layout, take items: List<T>, take operation: Operation<
   claim identical(result.items(), old items) and identical(result.operation, old operation)
   claim result.holds(layout)
 
+  proof operation.groups_items(items)
   var store = Store {
     values: items,
     item_count: layout.size,
@@ -277,12 +278,14 @@ fn Store.add_fold(edit self, first: Int, last: Int) {
   claim @spans == old @spans + [span]
   claim Operation.apply.calls.size == last - first
 
+  proof @joins(@values[first], @spans[first], first + 1)
   var total = @operation.apply(@values[first], @values[first + 1])
   for slot in first + 2..last + 1 {
     invariant if joined(@spans, first, slot - 1) is some(so_far) {
       @groups(total, so_far.start, so_far.end)
     }
 
+    proof @joins(total, joined(@spans, first, slot - 1), slot)
     total = @operation.apply(total, @values[slot])
   }
 
@@ -298,6 +301,7 @@ fn Store.add(edit self, left: Int, right: Int) {
   claim @spans == old @spans + [span]
   claim Operation.apply.calls.size == 1
 
+  proof @joins(@values[left], @spans[left], right)
   spans: ProofOnly<List<Span?>> = proof_only(@spans + [span])
   @values.push(@operation.apply(@values[left], @values[right]))
   @spans = spans

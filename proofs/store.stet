@@ -103,6 +103,10 @@ proof fn Store.joins(self, left: T, span: Span?, slot: Int) {
       @groups(value, both.start, both.end)
     }
   }
+
+  if span is some(first) and 0 <= slot < @spans.size and @spans[slot] is some(second) {
+    @operation.groups_join(left, @values[slot], @items(), first.start, first.end, second.end)
+  }
 }
 
 // A row's units meet one another.
