@@ -68,7 +68,7 @@ Every call does return or fail, unless your function panics or never ends, or me
 
 ### Where the proofs stop
 - The code is the same for every type of item, but the proofs are checked for a few: Int, Text, an optional, a tree and a record that holds a function, each with any combining function.
-- Calls are counted in `Operation.apply`, which is the only place that calls your function.
+- The proofs count the calls of `Operation.apply`, and proved.stet shows for one function that each calls it once, with the values in order. That nothing else calls your function is only tested.
 - Nothing checks that your function is associative. For the proofs, that includes its panics: if one way to group three values overflows, so does the other.
 
 `stet add` takes about half a minute, since it proves the planner's and the routes' guards again. It then reports 11 unproved guards. Those are in the generic code, and never_panics.stet proves for those few types that they can't fail. For your own type they're checked at run time, so that your release has nothing to prove. To have them proved too, write `must not panic` at the top of your main file. That covers your function as well.

@@ -141,6 +141,29 @@ test "a plan builds any sequence of its size, and no other" {
 
 fn add(left: Int, right: Int) -> Int { left + right }
 
+type ShortSize = Int where 0 <= it <= 40
+
+// A test only records the calls that are made by name, so the stored function passes its work on.
+fn add_by_name(left: Int, right: Int) -> Int { add(left, right) }
+
+// Returns the calls that a build and one query should make. The claim counts those that they do
+// make, even one whose result is thrown away.
+fn build_and_query(size: ShortSize, limit: Limit, start: Int, end: Int) -> Int {
+  tested claim if succeeds { add.calls.size == result }
+
+  sums = Ranges.new(numbers(0, size), add_by_name, limit)
+  expect sums.summary(start, end) == numbers(start, end).sum()
+  sums.plan.calls_to_build() + sums.pieces(start, end).size - 1
+}
+
+test "the function is called just as often as the plan and the pieces say" {
+  size = each(1, 2, 7, 24)
+  limit: Limit = each(:calls(0), :calls(1), :calls(2), :calls(6), :stored(0), :stored(9))
+  for end in 1..=size {
+    for start in 0..end { _ = build_and_query(size, limit, start, end) }
+  }
+}
+
 test "storage that could never be built is still reported, as far as an Int can count" {
   expect Plan.new(1_000_000, :calls(0)).stored() == 499_999_500_000
   expect Plan.new(1 << 32, :calls(0)).stored() == 9_223_372_034_707_292_160

@@ -3,6 +3,20 @@
 import ./fewcalls { Limit, Ranges }
 import ./operation { Bracketing, Operation }
 
+// The package's claims count and describe the calls of `apply`. This shows that each of those is
+// one call of the user's function, with the values in the same order.
+pub fn difference(left: Int, right: Int) -> Int {
+  claim subtract.calls.size == 1
+  claim result == left - right
+
+  Operation<Int>.new(subtract_by_name).apply(left, right)
+}
+
+// A test only records the calls that are made by name, so the stored function passes its work on.
+fn subtract_by_name(left: Int, right: Int) -> Int { subtract(left, right) }
+
+fn subtract(left: Int, right: Int) -> Int { left - right }
+
 // The summary of a range never comes from an item outside it, and never overlooks one inside it.
 // This is said without the package's own terms, and shows that its claims about associative
 // functions do apply to a real one.
