@@ -285,7 +285,6 @@ fn Store.add_fold(edit self, first: Int, last: Int) {
       @groups(total, so_far.start, so_far.end)
     }
 
-    proof @joins(total, joined(@spans, first, slot - 1), slot)
     total = @operation.apply(total, @values[slot])
   }
 
