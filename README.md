@@ -61,7 +61,7 @@ With any combining function, for every call that returns:
 - A summary is what the listed pieces give when they're combined from left to right, and it takes one call fewer than there are pieces.
 - No query makes more calls than `max_calls()`, and a plan keeps to the limit that you gave it.
 - Planning combines nothing, and nor does a call that fails. `plan.build` and `Ranges.new` store exactly `stored()` results, in exactly `calls_to_build()` calls. That's at most one call for each result, and one more for each item.
-- If you allow at least one call, at most log2(size) results are stored for each item.
+- With `:calls(1)` or more, at most log2(size) results are stored for each item.
 - A call fails just in the cases that are listed above.
 
 Every call does return or fail, unless your function panics or never ends, or memory runs out. The package's own code can't panic, and its recursions have a limited depth.
@@ -73,6 +73,8 @@ Every call does return or fail, unless your function panics or never ends, or me
 
 `stet add` takes about half a minute, since it proves the planner's and the routes' guards again. It then reports 11 unproved guards. Those are in the generic code, and never_panics.stet proves for those few types that they can't fail. For your own type they're checked at run time, so that your release has nothing to prove. To have them proved too, write `must not panic` at the top of your main file. That covers your function as well.
 
+If your function itself queries a `Ranges` of the same type of item, the prover sees a recursion that may never end. The program still runs and releases, but not with `must not panic`, or with a proof that relies on the package's claims.
+
 ### Only tested
-- The storage is as small as the table says, allowing more calls never stores more, and a limit on storage gets the fewest calls that any limit on calls would fit in it. The storage isn't always the least possible.
+- The storage is as small as the table says, allowing more calls never stores more, and a limit on storage gets the fewest calls that any limit on calls would fit in it. The storage isn't always the least possible, and for a short sequence it can be two or three times that.
 - Another project can add the package, release a program that uses it, and prove its claims for a type of its own (test/imported.sh and test/any_item.sh).

@@ -13,9 +13,9 @@ import ./route { Leg, route }
 import ./store { Store }
 
 pub type Limit =
-  // No query combines more often than this. The plan stores as little as it can.
+  // No query combines more often than this. The plan is the smallest that's found.
   | calls(Size)
-  // No more results are stored than this, besides the items. The plan makes as few calls as it can.
+  // No more results are stored than this, besides the items. The plan has the fewest calls found.
   | stored(Size)
 
 // What a sequence will cost. It's worked out from the number of items, without combining any.
