@@ -1,8 +1,7 @@
 # Notes
 
 ## Open questions
-- **Does a limit on stored results count the items?** The spec doesn't say. Here it doesn't: a stored result is one that the combining function made, so every limit, even 0, can be met.
-- **Does the storage have to be the least possible?** The spec only asks that it's reported exactly. The package only searches among evenly spaced dividing points, and the least can be much less: 11 items with 4 calls store 6 results, where 3 would do. How far off it is for long sequences isn't known. A wider search would make planning slower.
+- **May `BadRange` gain a field?** A range of the wrong length has to fail as a `BadRange` whose message gives the plan's shortest or longest, and old programs have to compile unchanged. A fourth field would break each pattern that lists the three, such as `BadRange { start, end, size }`. So for such a range, `size` holds the length that it missed, negated, and not the number of items. A field would be plainer, if breaking those patterns is acceptable.
 
 ## Rules that must always hold
 1. A range's summary is what I'd get by combining its items from left to right, each one once, with no inverse and no identity. If my function isn't quite associative, only the bracketing may differ.
@@ -12,9 +11,17 @@
 5. The pieces that are listed for a range are the ones that its query uses, and they cover it in order, with no gap and no overlap.
 6. The package's own code never panics or hangs.
 7. I can add the package to my project and release it, whatever my type of item is.
+8. Every range of a length that I planned for is answered, correctly and within my limit on calls, wherever it starts.
+9. A range of any other length is refused, and costs no call.
+10. Giving lengths never costs me more storage for my limit on calls, or a higher ceiling for my limit on storage.
 
 ## Other rules
+- A limit on stored results doesn't count the items, so every such limit, even 0, can be met.
+- The storage needn't be the least possible.
 - A limit on calls is a ceiling. A plan may need fewer, as when there are few items. `max_calls()` is a ceiling too, and the costliest query may be a few calls under it.
 - A sequence may be empty. It then has no range to ask about.
 - A range of one piece costs no calls, and its summary is a copy of that piece.
 - A build that needs more memory than there is ends the program, so look at `plan.stored()` first.
+- A range that's empty, backward or outside the items is refused as that, whatever its length.
+- A plan whose shortest is above the number of items reports that shortest as it was given, and a ceiling of no calls.
+- For the same lengths, allowing more calls never stores more, and a limit on storage gets the fewest calls that any limit on calls would fit in it.
