@@ -17,7 +17,7 @@ pub spec fn is_unit(row: Row, size: Int, leg: Leg) -> Bool {
 pub spec fn is_result(layout: Layout, row: Row, leg: Leg) -> Bool {
   match layout.shape {
     :bare => false
-    :every_range => is_long_range(row, layout.size, leg)
+    :every_range(longest) => is_long_range(row, layout.size, longest, leg)
     :divided(level) => is_level_result(level, row, leg)
   }
 }
@@ -37,9 +37,9 @@ pub spec fn is_in_blocks(level: Level, row: Row, blocks: Int, leg: Leg) -> Bool 
   any block in 0..blocks { is_result(level.block, row.block(level, block), leg) }
 }
 
-pub spec fn is_long_range(row: Row, size: Int, leg: Leg) -> Bool {
+pub spec fn is_long_range(row: Row, size: Int, longest: Int, leg: Leg) -> Bool {
   any last in 0..size {
-    is_in_leftward_run(row, last + 1, last, long_ranges(last), leg)
+    is_in_leftward_run(row, last + 1, min(last, longest - 1), long_ranges(last, longest), leg)
   }
 }
 

@@ -7,6 +7,8 @@
 
 must not panic
 
+import ./lengths { Length, Lengths }
+
 pub const max_size = 1 << 56  // This is the largest Size.
 
 // Half of what an Int holds, so that a few sizes can be added to it.
@@ -19,18 +21,21 @@ pub const max_height = 56
 pub type Height = Int where 0 <= it <= max_height
 
 pub type Layout {
-  pub readonly size: Size,  // This counts units.
+  pub readonly size: Size,        // This counts units.
+  pub readonly lengths: Lengths,  // It only answers ranges of these many units.
   pub readonly shape: Shape,
   pub readonly height: Height,
   pub readonly max_pieces: Int,
   pub readonly stored: Int,
   pub readonly calls_to_build: Int,
-} where if shape is :divided(level) { level.height == height }
+} where if shape is :divided(level) { level.height == height and level.lengths == lengths }
   claim @max_pieces >= 0 and 0 <= @stored <= @calls_to_build
   claim match @shape {
-    :bare => @max_pieces == @size and @stored == 0 and @calls_to_build == 0
-    :every_range =>
-      @max_pieces == 1 and @stored == long_ranges(@size) and @calls_to_build == @stored
+    :bare => @max_pieces == @lengths.most_units(@size) and @stored == 0 and @calls_to_build == 0
+    :every_range(longest) => longest == @lengths.longest
+      and @max_pieces == 1
+      and @stored == long_ranges(@size, longest)
+      and @calls_to_build == @stored
     :divided(level) => @size == level.size()
       and @max_pieces == level.most_pieces()
       and @stored == level.stored()
@@ -39,7 +44,7 @@ pub type Layout {
 
 pub type Shape =
   | bare  // Nothing is stored, so each unit is a piece.
-  | every_range
+  | every_range(longest: Length)
   | divided(Level)
 
 // Evenly spaced dividing points, with a block between each two. A range that touches any of them
@@ -50,6 +55,7 @@ pub type Shape =
 //
 //   head . | . block . | . block . | . tail
 pub data Level {
+  lengths: Lengths,
   head: Frozen<Layout>,
   block: Frozen<Layout>,
   tail: Frozen<Layout>,
@@ -64,6 +70,11 @@ pub data Level {
     block.height < height,
     tail.height < height,
     totals.height < height,
+    // Each part answers the ranges that are passed on to it.
+    head.serves(lengths),
+    block.serves(lengths),
+    tail.serves(lengths),
+    totals.serves(lengths.in_blocks(block.size + 2)),
     // These keep every point, offset and count from overflowing.
     head.size + totals.size * (block.size + 2) + tail.size + 2 <= max_size,
     totals.max_pieces <= max_size,
@@ -75,14 +86,31 @@ pub fn height_above(head: Layout, block: Layout, tail: Layout, totals: Layout) -
   1 + max(max(head.height, block.height), max(tail.height, totals.height))
 }
 
-pub fn Layout.bare(size: Size) -> Layout {
-  Layout { size, shape: :bare, height: 0, max_pieces: size, stored: 0, calls_to_build: 0 }
+// Whether it answers each of its row's ranges that has one of these lengths.
+pub fn Layout.serves(self, lengths: Lengths) -> Bool {
+  @lengths.shortest <= lengths.shortest and @lengths.longest >= min(lengths.longest, @size)
 }
 
-// Returns none if there are more ranges than an Int can count.
-pub fn Layout.every_range(size: Size) -> Layout? {
-  stored = try Int.of(i128(size) * (size - 1) / 2)
-  Layout { size, shape: :every_range, height: 0, max_pieces: 1, stored, calls_to_build: stored }
+pub fn Layout.bare(size: Size, lengths: Lengths) -> Layout {
+  max_pieces = lengths.most_units(size)
+  Layout { size, lengths, shape: :bare, height: 0, max_pieces, stored: 0, calls_to_build: 0 }
+}
+
+// Stores the ranges below the shortest too, since the longer ones are made from them. Returns none
+// if there are more ranges than an Int can count.
+pub fn Layout.every_range(size: Size, lengths: Lengths) -> Layout? {
+  require lengths.longest >= 1
+
+  stored = try Int.of(count_long_ranges(size, lengths.longest))
+  shape = Shape.every_range(lengths.longest)
+  Layout { size, lengths, shape, height: 0, max_pieces: 1, stored, calls_to_build: stored }
+}
+
+fn count_long_ranges(size: Size, longest: Length) -> i128 {
+  claim result == long_ranges(size, longest)
+
+  first = min(size, longest)
+  i128(first) * (first - 1) / 2 + i128(size - first) * (first - 1)
 }
 
 pub fn Layout.divided(take level: Level) -> Layout {
@@ -99,6 +127,7 @@ pub fn Layout.divided(take level: Level) -> Layout {
     + totals.calls_to_build
   Layout {
     size: level.units(),
+    lengths: level.lengths,
     height: level.height,
     max_pieces: level.max_pieces(),
     stored: level.upper_offset() + totals.stored,
@@ -180,17 +209,22 @@ pub fn Level.tail_offset(self) -> Int { @block_offset(@blocks()) }
 
 pub fn Level.upper_offset(self) -> Int { @tail_offset() + @tail.stored }
 
-// A layout that stores every range keeps a leftward run from each point in turn.
-pub fn every_range_offset(end: Int) -> Int {
-  require 0 <= end <= 1 << 31
+// A layout that stores every range keeps a leftward run from each point in turn. This finds the one
+// whose ranges have this last unit.
+pub fn every_range_offset(last: Size, longest: Length) -> Int {
+  require count_long_ranges(last, longest) <= max_size
+  claim result == long_ranges(last, longest) and result >= 0
 
-  (end - 1) * (end - 2) / 2
+  Int(count_long_ranges(last, longest))
 }
 
 // The claims are written in these terms, whose arithmetic can't overflow.
 
-// How many of a row's ranges have two units or more.
-pub spec fn long_ranges(size: Int) -> Int { size * (size - 1) / 2 }
+// How many of a row's ranges have from two units up to the longest.
+pub spec fn long_ranges(size: Int, longest: Int) -> Int {
+  if size <= longest { return size * (size - 1) / 2 }
+  longest * (longest - 1) / 2 + (size - longest) * (longest - 1)
+}
 
 pub spec fn Level.point(self, divider: Int) -> Int { @head.size + 1 + divider * (@block.size + 2) }
 

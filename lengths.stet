@@ -2,10 +2,11 @@
 
 must not panic
 
+pub type Length = Int where it >= 1
+
 // Both ends are included. Once they're narrowed to a row, the longest may be below the shortest,
 // and then no range is allowed.
-pub type Lengths { pub readonly shortest: Int, pub readonly longest: Int }
-  where shortest >= 1, longest >= 0
+pub type Lengths { pub readonly shortest: Length, pub readonly longest: Int } where longest >= 0
 
 pub data BadLengths { shortest: Int, longest: Int? }
 
@@ -49,8 +50,6 @@ internal fn Lengths.most_units(self, size: Size) -> Size {
 }
 
 // How many whole blocks of this width a range may cover, if it covers any.
-internal fn Lengths.in_blocks(self, width: Int) -> Lengths {
-  require width >= 1
-
+internal fn Lengths.in_blocks(self, width: Length) -> Lengths {
   Lengths { shortest: 1, longest: @longest / width }
 }

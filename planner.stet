@@ -9,6 +9,7 @@ must not panic
 import ./layout {
   Height, Layout, Level, height_above, max_height, max_size, pieces_to_dividers, run_results,
 }
+import ./lengths { Lengths }
 
 // Remembers the best layout for each size and limit on pieces, since the levels share most of them.
 pub type Planner { best: Map<(Size, Size), Frozen<Layout>> = Map() }
@@ -36,7 +37,7 @@ pub fn Planner.fewest_pieces(edit self, size: Size, max_stored: Size) -> Frozen<
   claim result.calls_to_build <= result.stored + size
   claim terminates
 
-  var best = Frozen.of(Layout.bare(size)), too_few = 0, enough: Int = size
+  var best = Frozen.of(Layout.bare(size, Lengths.all())), too_few = 0, enough: Int = size
   while too_few + 1 < enough {
     middle = (too_few + enough) / 2
     if @smallest(size, middle) is some(layout) and layout.stored <= max_stored {
@@ -69,7 +70,7 @@ fn Planner.smallest_within(
 
   if size <= max_pieces or max_pieces >= 2 { return @remembered(size, max_pieces, levels) }
   if max_pieces == 0 { return none }
-  Frozen.of(try Layout.every_range(size))
+  Frozen.of(try Layout.every_range(size, Lengths.all()))
 }
 
 fn Planner.remembered(edit self, size: Size, max_pieces: Size, levels: Height) -> Frozen<Layout> {
@@ -80,7 +81,11 @@ fn Planner.remembered(edit self, size: Size, max_pieces: Size, levels: Height) -
   key = (size, min(size, max_pieces))
   if @best.get(key) is some(known) { return known }
   layout = Frozen.of(
-    if size <= max_pieces { Layout.bare(size) } else { @search(size, max_pieces, levels) }
+    if size <= max_pieces {
+      Layout.bare(size, Lengths.all())
+    } else {
+      @search(size, max_pieces, levels)
+    }
   )
   @best[key] = layout
   layout
@@ -110,7 +115,15 @@ fn Planner.halved(edit self, size: Size, max_pieces: Size, levels: Height) -> La
   tail = @remembered((size - 1) / 2, max_pieces, levels - 1)
   empty = @remembered(0, max_pieces, levels - 1)
   height = height_above(head, empty, tail, empty)
-  Layout.divided(Level { head, block: empty, tail, totals: empty, has_runs: true, height })
+  Layout.divided(Level {
+    lengths: Lengths.all(),
+    head,
+    block: empty,
+    tail,
+    totals: empty,
+    has_runs: true,
+    height,
+  })
 }
 
 // Tries the cuts that store only totals, from the widest blocks that the limit allows. Blocks of
@@ -205,7 +218,8 @@ fn Planner.try_cut(
   tail = @remembered(tail_size, max_pieces, levels - 1)
   if head.stored + tail.stored >= room { return }
   height = height_above(head, block, tail, totals)
-  best = Layout.divided(Level { head, block, tail, totals, has_runs, height })
+  best =
+    Layout.divided(Level { lengths: Lengths.all(), head, block, tail, totals, has_runs, height })
 }
 
 // Until a cut is found, the one to beat is halving. That stores less than a result for each unit on

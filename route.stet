@@ -21,6 +21,7 @@ pub spec fn covers(legs: [Leg], start: Int, end: Int) -> Bool {
 // Lists the pieces of the items in start..end, from left to right.
 pub fn route(layout: Layout, start: Int, end: Int) -> List<Leg> {
   require 0 <= start <= end <= layout.size and layout.size + layout.stored <= max_size
+  require start == end or layout.lengths.allows(end - start)
   claim covers(result, start, end)
   claim result.size <= layout.max_pieces
   claim every leg in result { offers(layout, Row.of_items(layout.size), leg) }
@@ -33,6 +34,7 @@ pub fn route(layout: Layout, start: Int, end: Int) -> List<Leg> {
 // Adds the legs from one of a row's points to another.
 fn cross(layout: Layout, place: Place, start: Int, end: Int, edit legs: List<Leg>) {
   require 0 <= start <= end <= layout.size and place.fits(layout.size)
+  require start == end or layout.lengths.allows(end - start)
   require place.results + layout.stored <= max_size
   decreases 2 * layout.height + 1
   claim continues(old legs, legs, place.row(), start, end)
@@ -41,13 +43,16 @@ fn cross(layout: Layout, place: Place, start: Int, end: Int, edit legs: List<Leg
 
   match layout.shape {
     :bare => walk(place, start, end, edit legs)
-    :every_range => jump(place, start, end, every_range_offset(end), edit legs)
+    :every_range(longest) => if start < end {
+      jump(place, start, end, every_range_offset(end - 1, longest), edit legs)
+    }
     :divided(level) => cross_level(level, place, start, end, edit legs)
   }
 }
 
 fn cross_level(level: Level, place: Place, start: Int, end: Int, edit legs: List<Leg>) {
   require 0 <= start <= end <= level.units() and place.fits(level.units())
+  require start == end or level.lengths.allows(end - start)
   require place.results + level.upper_offset() + level.totals.stored <= max_size
   decreases 2 * level.height
   claim continues(old legs, legs, place.row(), start, end)

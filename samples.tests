@@ -1,11 +1,12 @@
 // Layouts for the other tests.
 
 import ./layout { Layout, Level, height_above }
+import ./lengths { Lengths }
 
-pub fn bare(size: Size) -> Layout { Layout.bare(size) }
+pub fn bare(size: Size, lengths: Lengths = Lengths.all()) -> Layout { Layout.bare(size, lengths) }
 
-pub fn every_range(size: Size) -> Layout {
-  Layout.every_range(size) else panic("a sample is small")
+pub fn every_range(size: Size, lengths: Lengths = Lengths.all()) -> Layout {
+  Layout.every_range(size, lengths) else panic("a sample is small")
 }
 
 pub fn divided(
@@ -14,8 +15,10 @@ pub fn divided(
   tail: Layout,
   totals: Layout,
   has_runs: Bool,
+  lengths: Lengths = Lengths.all(),
 ) -> Layout {
   Layout.divided(Level {
+    lengths,
     head: Frozen.of(head),
     block: Frozen.of(block),
     tail: Frozen.of(tail),
@@ -45,6 +48,22 @@ pub fn Sketch.layouts(self) -> List<Layout> {
   }
 
   layouts
+}
+
+// The same dividers, with each part narrowed to the lengths that can reach it.
+pub fn narrowed(layout: Layout, lengths: Lengths) -> Layout {
+  match layout.shape {
+    :every_range(_) if lengths.longest >= 1 => every_range(layout.size, lengths)
+    :every_range(_) | :bare => bare(layout.size, lengths)
+    :divided(level) => divided(
+      narrowed(level.head, lengths),
+      narrowed(level.block, lengths),
+      narrowed(level.tail, lengths),
+      narrowed(level.totals, lengths.in_blocks(level.width())),
+      level.has_runs,
+      lengths,
+    )
+  }
 }
 
 // Joining lists shows any item that's lost, repeated or out of order.

@@ -4,6 +4,7 @@ part proofs/store
 
 import ./contents
 import ./layout { Layout, Level, long_ranges }
+import ./lengths { Length }
 import ./operation { Operation }
 import ./place { Place, Row, Span }
 import ./route { Leg, covers }
@@ -97,23 +98,23 @@ fn Store.fill(edit self, layout: Layout, place: Place) {
 
   match layout.shape {
     :bare => {}
-    :every_range => @add_every_range(place, layout.size)
+    :every_range(longest) => @add_every_range(place, layout.size, longest)
     :divided(level) => @fill_level(level, place)
   }
 }
 
-fn Store.add_every_range(edit self, place: Place, size: Size) {
+fn Store.add_every_range(edit self, place: Place, size: Size, longest: Length) {
   require @has_row(place, size)
   spec row = place.row()
   spec is_ready = (old self).is_ready(row, size, row.results)
-  claim @values.size == old @values.size + long_ranges(size)
-  claim Operation.apply.calls.size == long_ranges(size)
-  claim if is_ready { @has_long_ranges(row, size) }
+  claim @values.size == old @values.size + long_ranges(size, longest)
+  claim Operation.apply.calls.size == long_ranges(size, longest)
+  claim if is_ready { @has_long_ranges(row, size, longest) }
 
   for last in 0..size {
-    invariant Operation.apply.calls.size == long_ranges(last)
+    invariant Operation.apply.calls.size == long_ranges(last, longest)
 
-    @add_leftward_run(place, last + 1, last)
+    @add_leftward_run(place, last + 1, min(last, longest - 1))
   }
 }
 

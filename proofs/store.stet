@@ -34,9 +34,9 @@ spec fn Store.has_results(self, layout: Layout, row: Row) -> Bool {
   }
 }
 
-spec fn Store.has_long_ranges(self, row: Row, size: Int) -> Bool {
+spec fn Store.has_long_ranges(self, row: Row, size: Int, longest: Int) -> Bool {
   every leg: Leg {
-    if contents.is_long_range(row, size, leg) { @has(leg) }
+    if contents.is_long_range(row, size, longest, leg) { @has(leg) }
   }
 }
 
