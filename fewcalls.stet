@@ -7,6 +7,7 @@
 pub module
 
 import ./layout { Layout }
+import ./lengths { Lengths }
 import ./operation { Operation }
 import ./planner { Planner, halvings }
 import ./route { Leg, route }
@@ -47,8 +48,9 @@ pub fn Plan.new(size: Size, limit: Limit) -> Plan fails TooManyResults {
 
   var planner = Planner.new()
   layout = match limit {
-    :calls(calls) => planner.smallest(size, min(calls + 1, size)) else fail TooManyResults { size }
-    :stored(stored) => planner.fewest_pieces(size, stored)
+    :calls(calls) => planner.smallest(size, Lengths.all(), min(calls + 1, size))
+      else fail TooManyResults { size }
+    :stored(stored) => planner.fewest_pieces(size, Lengths.all(), stored)
   }
 
   Plan { layout }

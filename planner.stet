@@ -7,40 +7,53 @@
 must not panic
 
 import ./layout {
-  Height, Layout, Level, height_above, max_height, max_size, pieces_to_dividers, run_results,
+  Height, Layout, Level, height_above, long_ranges, max_height, max_size, pieces_to_dividers,
+  run_results,
 }
 import ./lengths { Lengths }
 
-// Remembers the best layout for each size and limit on pieces, since the levels share most of them.
-pub type Planner { best: Map<(Size, Size), Frozen<Layout>> = Map() }
-  claim every key, layout in @best { suits(layout, key.0, key.1) }
+// Remembers the best layout for each size, lengths and limit on pieces, since the levels share most
+// of them.
+pub type Planner { best: Map<(Size, Lengths, Size), Frozen<Layout>> = Map() }
+  claim every key, layout in @best { suits(layout, key.0, key.1, key.2) }
 
 // A way to divide a row. What's left over is shared between the head and the tail.
 data Cut { blocks: Size, block_size: Size, has_runs: Bool } where blocks >= 1
 
 pub fn Planner.new() -> Planner { Planner {} }
 
-// Returns none if there are units but no pieces, or if the results would be too many to count.
-pub fn Planner.smallest(edit self, size: Size, max_pieces: Size) -> Frozen<Layout>? {
-  claim if result is some(layout) { layout.size == size and layout.max_pieces <= max_pieces }
-  claim if result is some(layout) and max_pieces >= 2 { suits(layout, size, max_pieces) }
+// Returns none if there are ranges but no pieces, or if the results would be too many to count.
+pub fn Planner.smallest(
+  edit self,
+  size: Size,
+  lengths: Lengths,
+  max_pieces: Size,
+) -> Frozen<Layout>? {
+  claim if result is some(layout) { answers(layout, size, lengths, max_pieces) }
+  claim if result is some(layout) and max_pieces >= 2 { suits(layout, size, lengths, max_pieces) }
   claim if result is some(layout) { layout.calls_to_build <= layout.stored + size }
-  claim (result is none) == ((max_pieces == 0 and size > 0) or (max_pieces == 1 and size > 1 << 32))
+  claim (result is none) == is_impossible(size, lengths, max_pieces)
   claim terminates
 
-  @smallest_within(size, max_pieces, max_height)
+  @smallest_within(size, lengths, max_pieces, max_height)
 }
 
 // Finds the lowest limit on pieces whose layout fits, by bisection. A bare layout always does.
-pub fn Planner.fewest_pieces(edit self, size: Size, max_stored: Size) -> Frozen<Layout> {
-  claim result.size == size and result.stored <= max_stored
+pub fn Planner.fewest_pieces(
+  edit self,
+  size: Size,
+  lengths: Lengths,
+  max_stored: Size,
+) -> Frozen<Layout> {
+  claim answers(result, size, lengths, size) and result.stored <= max_stored
   claim result.calls_to_build <= result.stored + size
   claim terminates
 
-  var best = Frozen.of(Layout.bare(size, Lengths.all())), too_few = 0, enough: Int = size
+  var best = Frozen.of(Layout.bare(size, lengths))
+  var too_few = 0, enough: Int = best.max_pieces
   while too_few + 1 < enough {
     middle = (too_few + enough) / 2
-    if @smallest(size, middle) is some(layout) and layout.stored <= max_stored {
+    if @smallest(size, lengths, middle) is some(layout) and layout.stored <= max_stored {
       (best, enough) = (layout, middle)
     } else {
       too_few = middle
@@ -55,83 +68,130 @@ pub fn Planner.fewest_pieces(edit self, size: Size, max_stored: Size) -> Frozen<
 fn Planner.smallest_within(
   edit self,
   size: Size,
+  lengths: Lengths,
   max_pieces: Size,
   levels: Height,
 ) -> Frozen<Layout>? {
   proved require halvings(size) <= levels
-  claim if result is some(layout) { layout.size == size and layout.max_pieces <= max_pieces }
-  claim if result is some(layout) and max_pieces >= 2 { suits(layout, size, max_pieces) }
+  claim if result is some(layout) { answers(layout, size, lengths, max_pieces) }
+  claim if result is some(layout) and max_pieces >= 2 { suits(layout, size, lengths, max_pieces) }
   claim if result is some(layout) {
     layout.calls_to_build <= layout.stored + size and layout.height <= halvings(size)
   }
 
-  claim (result is none) == ((max_pieces == 0 and size > 0) or (max_pieces == 1 and size > 1 << 32))
+  claim (result is none) == is_impossible(size, lengths, max_pieces)
   decreases 5 * levels + 4
 
-  if size <= max_pieces or max_pieces >= 2 { return @remembered(size, max_pieces, levels) }
+  if lengths.most_units(size) <= max_pieces or max_pieces >= 2 {
+    return @remembered(size, lengths, max_pieces, levels)
+  }
+
   if max_pieces == 0 { return none }
-  Frozen.of(try Layout.every_range(size, Lengths.all()))
+  Frozen.of(try Layout.every_range(size, lengths))
 }
 
-fn Planner.remembered(edit self, size: Size, max_pieces: Size, levels: Height) -> Frozen<Layout> {
-  proved require (size <= max_pieces or max_pieces >= 2) and halvings(size) <= levels
-  claim suits(result, size, max_pieces)
+fn Planner.remembered(
+  edit self,
+  size: Size,
+  lengths: Lengths,
+  max_pieces: Size,
+  levels: Height,
+) -> Frozen<Layout> {
+  proved require (lengths.most_units(size) <= max_pieces or max_pieces >= 2)
+    and halvings(size) <= levels
+  claim suits(result, size, lengths, max_pieces)
   decreases 5 * levels + 3
 
-  key = (size, min(size, max_pieces))
+  (in_row, most_units) = (lengths.within(size), lengths.most_units(size))
+  key = (size, in_row, min(most_units, max_pieces))
   if @best.get(key) is some(known) { return known }
   layout = Frozen.of(
-    if size <= max_pieces {
-      Layout.bare(size, Lengths.all())
+    if most_units <= max_pieces {
+      Layout.bare(size, in_row)
     } else {
-      @search(size, max_pieces, levels)
+      @search(size, in_row, max_pieces, levels)
     }
   )
   @best[key] = layout
   layout
 }
 
-fn Planner.search(edit self, size: Size, max_pieces: Size, levels: Height) -> Layout {
-  proved require 2 <= max_pieces < size and halvings(size) <= levels
-  claim suits(result, size, max_pieces)
+fn Planner.search(
+  edit self,
+  size: Size,
+  lengths: Lengths,
+  max_pieces: Size,
+  levels: Height,
+) -> Layout {
+  proved require 2 <= max_pieces < lengths.most_units(size) and halvings(size) <= levels
+  claim suits(result, size, lengths, max_pieces)
   decreases 5 * levels + 2
 
   var best: Layout? = none
-  @try_walks(size, max_pieces, levels, edit best)
-  if max_pieces >= 3 { @try_runs(size, max_pieces, levels, edit best) }
+  @try_windows(size, lengths, max_pieces, levels, edit best)
+  @try_walks(size, lengths, max_pieces, levels, edit best)
+  if max_pieces >= 3 { @try_runs(size, lengths, max_pieces, levels, edit best) }
 
   // One divider in the middle always works, and its runs alone store size - 2 results.
   if best is some(found) and found.stored <= size - 2 { return found }
-  halved = @halved(size, max_pieces, levels)
+  halved = @halved(size, lengths, max_pieces, levels)
   if best is some(found) and found.stored <= halved.stored { found } else { halved }
 }
 
-fn Planner.halved(edit self, size: Size, max_pieces: Size, levels: Height) -> Layout {
-  proved require 2 <= max_pieces < size and halvings(size) <= levels
-  claim suits(result, size, max_pieces)
+fn Planner.halved(
+  edit self,
+  size: Size,
+  lengths: Lengths,
+  max_pieces: Size,
+  levels: Height,
+) -> Layout {
+  proved require 2 <= max_pieces < lengths.most_units(size) and halvings(size) <= levels
+  claim suits(result, size, lengths, max_pieces)
   decreases 5 * levels + 1
 
-  head = @remembered((size - 2) / 2, max_pieces, levels - 1)
-  tail = @remembered((size - 1) / 2, max_pieces, levels - 1)
-  empty = @remembered(0, max_pieces, levels - 1)
+  head = @remembered((size - 2) / 2, lengths, max_pieces, levels - 1)
+  tail = @remembered((size - 1) / 2, lengths, max_pieces, levels - 1)
+  empty = @remembered(0, Lengths.all(), max_pieces, levels - 1)
   height = height_above(head, empty, tail, empty)
-  Layout.divided(Level {
-    lengths: Lengths.all(),
-    head,
-    block: empty,
-    tail,
-    totals: empty,
-    has_runs: true,
-    height,
-  })
+  Layout.divided(Level { lengths, head, block: empty, tail, totals: empty, has_runs: true, height })
+}
+
+// Tries dividers that are just too far apart for any range to reach two. A range then needs no
+// total, so even two pieces are enough.
+fn Planner.try_windows(
+  edit self,
+  size: Size,
+  lengths: Lengths,
+  max_pieces: Size,
+  levels: Height,
+  edit best: Layout?,
+) {
+  proved require 2 <= max_pieces < lengths.most_units(size) and halvings(size) <= levels
+  proved require is_within(best, size, lengths, max_pieces)
+  claim is_within(best, size, lengths, max_pieces)
+  decreases 5 * levels + 1
+
+  // The head and the tail are no larger than a block, so that no run is longer than a range.
+  width = lengths.most_units(size) + 1
+  blocks = (size + 2).ceil_div(width) - 2
+  if blocks < 1 { return }
+  cut = Cut { blocks, block_size: width - 2, has_runs: true }
+  @try_cut(size, lengths, max_pieces, levels, cut, edit best)
 }
 
 // Tries the cuts that store only totals, from the widest blocks that the limit allows. Blocks of
 // two have no runs to leave out, so try_runs has those.
-fn Planner.try_walks(edit self, size: Size, max_pieces: Size, levels: Height, edit best: Layout?) {
-  proved require 2 <= max_pieces < size and halvings(size) <= levels
-  proved require is_within(best, size, max_pieces)
-  claim is_within(best, size, max_pieces)
+fn Planner.try_walks(
+  edit self,
+  size: Size,
+  lengths: Lengths,
+  max_pieces: Size,
+  levels: Height,
+  edit best: Layout?,
+) {
+  proved require 2 <= max_pieces < lengths.most_units(size) and halvings(size) <= levels
+  proved require is_within(best, size, lengths, max_pieces)
+  claim is_within(best, size, lengths, max_pieces)
   decreases 5 * levels + 1
 
   var width = max_pieces / 2 + 1
@@ -144,6 +204,7 @@ fn Planner.try_walks(edit self, size: Size, max_pieces: Size, levels: Height, ed
     width = max(3, (size + 2).ceil_div(blocks + 2))
     @try_cut(
       size,
+      lengths,
       max_pieces,
       levels,
       Cut { blocks, block_size: width - 2, has_runs: false },
@@ -155,13 +216,20 @@ fn Planner.try_walks(edit self, size: Size, max_pieces: Size, levels: Height, ed
 
 // Tries the cuts that store runs. Even if the totals get only one piece, the best width is near the
 // square root of the size. Close widths store nearly the same, so the steps between them grow.
-fn Planner.try_runs(edit self, size: Size, max_pieces: Size, levels: Height, edit best: Layout?) {
-  proved require 2 <= max_pieces < size and halvings(size) <= levels
-  proved require is_within(best, size, max_pieces)
-  claim is_within(best, size, max_pieces)
+fn Planner.try_runs(
+  edit self,
+  size: Size,
+  lengths: Lengths,
+  max_pieces: Size,
+  levels: Height,
+  edit best: Layout?,
+) {
+  proved require 2 <= max_pieces < lengths.most_units(size) and halvings(size) <= levels
+  proved require is_within(best, size, lengths, max_pieces)
+  claim is_within(best, size, lengths, max_pieces)
   decreases 5 * levels + 1
 
-  widest = 2 * size.isqrt() + 2
+  widest = min(2 * size.isqrt() + 2, lengths.longest)
   var width = 2
   while width <= widest {
     // The head and the tail have runs from one side only, so it may pay to make them larger.
@@ -170,6 +238,7 @@ fn Planner.try_runs(edit self, size: Size, max_pieces: Size, levels: Height, edi
       if blocks < 1 { continue }
       @try_cut(
         size,
+        lengths,
         max_pieces,
         levels,
         Cut { blocks, block_size: width - 2, has_runs: true },
@@ -186,49 +255,55 @@ fn Planner.try_runs(edit self, size: Size, max_pieces: Size, levels: Height, edi
 fn Planner.try_cut(
   edit self,
   size: Size,
+  lengths: Lengths,
   max_pieces: Size,
   levels: Height,
   cut: Cut,
   edit best: Layout?,
 ) {
-  proved require 2 <= max_pieces < size and halvings(size) <= levels
+  proved require 2 <= max_pieces < lengths.most_units(size) and halvings(size) <= levels
   proved require cut.blocks * (cut.block_size + 2) <= size - 2 and cut.block_size <= size / 2
-  proved require is_within(best, size, max_pieces)
-  claim is_within(best, size, max_pieces)
+  proved require is_within(best, size, lengths, max_pieces)
+  claim is_within(best, size, lengths, max_pieces)
   decreases 5 * levels
 
   Cut { blocks, block_size, has_runs } = cut
   ends = size - 2 - blocks * (block_size + 2)
   (head_size, tail_size) = (ends / 2, ends - ends / 2)
   reach = pieces_to_dividers(has_runs, head_size, block_size, tail_size)
-  if reach >= max_pieces { return }
+  if reach > max_pieces { return }
 
   var room = to_beat(size, best) - blocks - run_results(has_runs, ends, blocks, block_size)
   if room <= 0 { return }
 
-  block = @remembered(block_size, max_pieces, levels - 1)
+  block = @remembered(block_size, lengths, max_pieces, levels - 1)
   room -= blocks * block.stored
   if room <= 0 { return }
 
-  totals = @smallest_within(blocks, max_pieces - reach, levels - 1) else return
+  totals = @smallest_within(
+    blocks,
+    lengths.in_blocks(block_size + 2),
+    max_pieces - reach,
+    levels - 1,
+  ) else return
   room -= totals.stored
   if room <= 0 { return }
 
-  head = @remembered(head_size, max_pieces, levels - 1)
-  tail = @remembered(tail_size, max_pieces, levels - 1)
+  head = @remembered(head_size, lengths, max_pieces, levels - 1)
+  tail = @remembered(tail_size, lengths, max_pieces, levels - 1)
   if head.stored + tail.stored >= room { return }
   height = height_above(head, block, tail, totals)
-  best =
-    Layout.divided(Level { lengths: Lengths.all(), head, block, tail, totals, has_runs, height })
+  best = Layout.divided(Level { lengths, head, block, tail, totals, has_runs, height })
 }
 
 // Until a cut is found, the one to beat is halving. That stores less than a result for each unit on
 // each level.
 fn to_beat(size: Size, best: Layout?) -> Int { best?.stored else (size * max_height) }
 
-spec fn is_within(best: Layout?, size: Int, max_pieces: Int) -> Bool {
+spec fn is_within(best: Layout?, size: Int, lengths: Lengths, max_pieces: Int) -> Bool {
   if best is some(layout) {
     layout.size == size
+      and layout.serves(lengths)
       and layout.max_pieces <= max_pieces
       and layout.stored < size * max_height
       and layout.calls_to_build <= layout.stored + size
@@ -239,13 +314,26 @@ spec fn is_within(best: Layout?, size: Int, max_pieces: Int) -> Bool {
 }
 
 // The layout keeps to the limit, and costs no more than halving the row on every level could.
-spec fn suits(layout: Layout, size: Int, max_pieces: Int) -> Bool {
-  layout.size == size
-    and layout.max_pieces <= max_pieces
+spec fn suits(layout: Layout, size: Size, lengths: Lengths, max_pieces: Int) -> Bool {
+  answers(layout, size, lengths, max_pieces)
     and layout.stored <= size * halvings(size) <= size * max_height
     and layout.calls_to_build <= layout.stored + size
     and layout.height <= halvings(size)
-    and if size <= max_pieces { layout.calls_to_build == 0 }
+}
+
+// It answers those lengths in a row of that size, in no more pieces than the limit or than a bare
+// layout would take. If a bare one keeps to the limit, nothing is combined.
+spec fn answers(layout: Layout, size: Size, lengths: Lengths, max_pieces: Int) -> Bool {
+  layout.size == size
+    and layout.serves(lengths)
+    and layout.max_pieces <= min(max_pieces, lengths.most_units(size))
+    and if lengths.most_units(size) <= max_pieces { layout.calls_to_build == 0 }
+}
+
+spec fn is_impossible(size: Size, lengths: Lengths, max_pieces: Int) -> Bool {
+  max_pieces < lengths.most_units(size)
+    and (max_pieces == 0
+      or (max_pieces == 1 and long_ranges(size, lengths.longest) > Int.max_value()))
 }
 
 // How many times a size can be halved, which is its base-2 logarithm, rounded down.

@@ -1,6 +1,7 @@
-fn smallest(size: Size, max_pieces: Size) -> Frozen<Layout> {
+fn smallest(size: Size, max_pieces: Size, lengths: Lengths = Lengths.all()) -> Frozen<Layout> {
   var planner = Planner.new()
-  planner.smallest(size, max_pieces) else panic("there's a layout for {size} and {max_pieces}")
+  planner.smallest(size, lengths, max_pieces)
+    else panic("there's a layout for {size} and {max_pieces}")
 }
 
 test "a layout has the right size and keeps to its limit, and more pieces never store more" {
@@ -8,7 +9,7 @@ test "a layout has the right size and keeps to its limit, and more pieces never 
   for size in 0..=200 {
     var before = Int.max_value()
     for max_pieces in 1..=size + 1 {
-      layout = planner.smallest(size, max_pieces) else panic("there's a layout")
+      layout = planner.smallest(size, Lengths.all(), max_pieces) else panic("there's a layout")
       expect layout.size == size and layout.max_pieces <= max_pieces
       expect layout.stored <= before
       before = layout.stored
@@ -20,7 +21,8 @@ test "a layout has the right size and keeps to its limit, and more pieces never 
 
 test "no pieces are enough for no units only" {
   var planner = Planner.new()
-  expect planner.smallest(0, 0) is not none and planner.smallest(1, 0) is none
+  expect planner.smallest(0, Lengths.all(), 0) is not none
+    and planner.smallest(1, Lengths.all(), 0) is none
 }
 
 // With two pieces, the ranges across the middle force a result for all but two of the units, and
@@ -52,4 +54,32 @@ test "storage for a million units falls quickly as pieces are added" {
 
 test "a cut whose totals would store nearly 2^63 results is passed over" {
   expect smallest(1 << 34, 7).stored < 1 << 35
+}
+
+test "for any lengths, a layout keeps to its limit, and more pieces never store more" {
+  size = each(0, 1, 2, 3, 7, 12, 25, 60)
+  var planner = Planner.new()
+  for longest in 1..=size + 1 {
+    for shortest in [1, (longest + 1) / 2, longest] {
+      lengths = Lengths.new(shortest, longest)
+      var before = Int.max_value()
+      for max_pieces in 1..=longest {
+        layout = planner.smallest(size, lengths, max_pieces) else panic("there's a layout")
+        expect layout.size == size and layout.serves(lengths) and layout.max_pieces <= max_pieces
+        expect layout.stored <= before
+        before = layout.stored
+      }
+
+      expect before == 0
+    }
+  }
+}
+
+test "ranges of one length take two pieces, and under two results for each unit" {
+  length = each(3, 4, 60, 1440, 499_999, 500_000, 1_000_000)
+  expect smallest(1_000_000, 2, Lengths.new(length, length)).stored < 2_000_000
+}
+
+test "a row that's too short for any range needs no pieces" {
+  expect smallest(10, 0, Lengths.new(shortest: 11)).stored == 0
 }
