@@ -6,8 +6,8 @@
 
 pub module
 
-import ./layout { Layout }
-import ./lengths { Lengths }
+import ./layout { Layout, long_ranges, max_size }
+import ./lengths as range_lengths
 import ./operation { Operation }
 import ./planner { Planner, halvings }
 import ./route { Leg, route }
@@ -19,11 +19,16 @@ pub type Limit =
   // No more results are stored than this, besides the items. The plan has the fewest calls found.
   | stored(Size)
 
-// What a sequence will cost. It's worked out from the number of items, without combining any.
-pub type Plan { layout: Frozen<Layout> }
+// The lengths of range that you'll ask about, as in `Lengths.new(shortest: 60, longest: 1440)`.
+pub type Lengths = range_lengths.Lengths
+pub type BadLengths = range_lengths.BadLengths
 
-// With no calls, each range has its own result, and over 2^32 items have more than an Int can
-// count.
+// What a sequence will cost. It's worked out from the number of items, without combining any.
+pub type Plan { layout: Frozen<Layout>, lengths: Lengths }
+  where layout.serves(lengths) and lengths.longest <= layout.size
+
+// With no calls, each range up to the longest has its own result, and over 2^32 items may have more
+// than an Int can count.
 pub data TooManyResults { size: Size }
 
 TooManyResults is Shown {
@@ -32,32 +37,67 @@ TooManyResults is Shown {
   }
 }
 
-pub fn Plan.new(size: Size, limit: Limit) -> Plan fails TooManyResults {
+// Plans for ranges of these lengths, and no others.
+pub fn Plan.new(size: Size, limit: Limit, lengths: Lengths = Lengths.all()) -> Plan
+    fails TooManyResults {
   claim Operation.apply never called
   claim terminates
-  claim fails == (limit == :calls(0) and size > 1 << 32)
+  claim fails == has_too_many_results(size, limit, lengths)
   claim if succeeds { result.size() == size and result.keeps_to(limit) }
+  claim if succeeds {
+    result.shortest() == lengths.shortest and result.longest() == min(lengths.longest, size)
+  }
 
   // With a call to spare, it stores no more than log2(size) results for each item.
   claim if succeeds and limit is :calls(calls) and calls >= 1 {
     result.stored() <= size * halvings(size)
   }
 
+  // With none, it stores no more than a result for each range of two items up to the longest.
+  claim if succeeds and limit == :calls(0) { result.stored() <= long_ranges(size, lengths.longest) }
+
   // Building takes a call for each result, and at most one more for each item.
   claim if succeeds { result.calls_to_build() <= result.stored() + size }
 
-  var planner = Planner.new()
-  layout = match limit {
-    :calls(calls) => planner.smallest(size, Lengths.all(), min(calls + 1, size))
-      else fail TooManyResults { size }
-    :stored(stored) => planner.fewest_pieces(size, Lengths.all(), stored)
+  // No query takes more calls than combining its items one by one, and if the limit allows that or
+  // there's no range to ask about, nothing is stored.
+  claim if succeeds and size > 0 { result.max_calls() < result.longest() }
+  claim if succeeds and limit is :calls(calls) and calls >= result.longest() - 1 {
+    result.stored() == 0
   }
 
-  Plan { layout }
+  claim if succeeds and lengths.shortest > size { result.stored() == 0 }
+
+  layout = find_layout(size, limit, lengths) else fail TooManyResults { size }
+  Plan { layout, lengths: lengths.within(size) }
+}
+
+fn find_layout(size: Size, limit: Limit, lengths: Lengths) -> Frozen<Layout>? {
+  var planner = Planner.new()
+  match limit {
+    :calls(calls) => planner.smallest(size, lengths, min(calls + 1, size))
+    :stored(stored) => planner.fewest_pieces(size, lengths, stored)
+  }
+}
+
+// No calls are allowed, and there's a range to ask about, but the ranges of two items up to the
+// longest are more than an Int can count.
+pub spec fn has_too_many_results(size: Size, limit: Limit, lengths: Lengths) -> Bool {
+  claim if lengths == Lengths.all() { result == (limit == :calls(0) and size > 1 << 32) }
+
+  limit == :calls(0)
+    and lengths.shortest <= min(lengths.longest, size)
+    and long_ranges(size, lengths.longest) > Int.max_value()
 }
 
 // The number of items.
 pub fn Plan.size(self) -> Size { @layout.size }
+
+// A range of fewer items than this is refused.
+pub fn Plan.shortest(self) -> Int { @lengths.shortest }
+
+// A range of more items than this is refused. It's never above the number of items.
+pub fn Plan.longest(self) -> Int { @lengths.longest }
 
 // Exactly how many results will be stored, besides the items.
 pub fn Plan.stored(self) -> Int { @layout.stored }
@@ -75,6 +115,11 @@ pub spec fn Plan.keeps_to(self, limit: Limit) -> Bool {
   }
 }
 
+// The range is inside the items, and its length is one that was planned for.
+pub spec fn Plan.allows(self, start: Int, end: Int) -> Bool {
+  0 <= start < end <= @size() and @shortest() <= end - start <= @longest()
+}
+
 pub type Ranges<T: Owned + Copy> { pub readonly plan: Plan, store: Store<T> }
   // The plan's count of stored results is exact.
   claim @store.values.size == @plan.size() + @plan.stored()
@@ -87,15 +132,22 @@ WrongSize is Shown {
 }
 
 // Plans and builds in one step. To see the cost first, use Plan.new and then Plan.build.
-pub fn Ranges.new(take items: List<T>, take combine: fn(T, T) -> T, limit: Limit) -> Ranges<T>
-    fails TooManyResults {
-  claim fails == (limit == :calls(0) and old items.size > 1 << 32)
+pub fn Ranges.new(
+  take items: List<T>,
+  take combine: fn(T, T) -> T,
+  limit: Limit,
+  lengths: Lengths = Lengths.all(),
+) -> Ranges<T> fails TooManyResults {
+  claim fails == has_too_many_results(old items.size, limit, lengths)
   claim if succeeds { result.plan.keeps_to(limit) }
-  claim if succeeds { identical(result.plan, Plan.new(old items.size, limit)) }
+  claim if succeeds {
+    identical(result.plan, Plan.new(old items.size, limit, lengths))
+  }
+
   claim if succeeds { result.is_of(old items, Operation.new(old combine)) }
   claim Operation.apply.calls.size == if succeeds { result.plan.calls_to_build() } else { 0 }
 
-  Ranges.of(Plan.new(items.size, limit), items, combine)
+  Ranges.of(Plan.new(items.size, limit, lengths), items, combine)
 }
 
 // Makes the stored results. A plan can be used for any number of sequences of its size.
@@ -125,11 +177,30 @@ fn Ranges.of(take plan: Plan, take items: List<T>, take combine: fn(T, T) -> T) 
 pub fn Ranges.items(self) -> [T] { @store.items() }
 
 // A range has to have at least one item, since there may be no identity to summarize none by.
-pub data BadRange { start: Int, end: Int, size: Size }
+pub data BadRange {
+  start: Int,
+  end: Int,
+  // The number of items, or for a range of the wrong length, the negative of its `missed_length`.
+  // That has no field of its own, since one more would break each user's pattern that lists these.
+  size: Int where -Int.max_value() <= it <= max_size,
+} where size >= 0 or 0 <= start < end
+
+// The plan's shortest if the range is too short, or its longest if the range is too long.
+pub fn BadRange.missed_length(self) -> Int? {
+  if @size < 0 { -@size } else { none }
+}
 
 BadRange is Shown {
   fn text(self) -> Text {
-    if @start >= @end {
+    if @missed_length() is some(length) {
+      (fault, bound) = if @end - @start < length {
+        ("short", "shortest")
+      } else {
+        ("long", "longest")
+      }
+
+      "the range {@start}..{@end} is too {fault}: the plan's {bound} is {length}"
+    } else if @start >= @end {
       "the range {@start}..{@end} has no items"
     } else {
       "the range {@start}..{@end} isn't inside 0..{@size}"
@@ -140,7 +211,7 @@ BadRange is Shown {
 // Returns what combining the items in start..end from left to right would. The range includes start
 // but not end.
 pub fn Ranges.summary(self, start: Int, end: Int) -> T fails BadRange {
-  claim fails == not (0 <= start < end <= @plan.size())
+  claim fails == not @plan.allows(start, end)
   claim Operation.apply.calls.size <= @plan.max_calls()
   claim if succeeds { @summarizes(result, start, end) }
 
@@ -163,7 +234,7 @@ pub data Piece<T> { start: Int, end: Int, summary: read T }
 // Lists the pieces that `summary` combines for this range, from left to right. It borrows their
 // values, and combines nothing.
 pub fn Ranges.pieces(self, start: Int, end: Int) -> List<Piece<T>> fails BadRange {
-  claim fails == not (0 <= start < end <= @plan.size())
+  claim fails == not @plan.allows(start, end)
   claim Operation.apply never called
   claim terminates
   claim if succeeds { 1 <= result.size <= @plan.max_calls() + 1 }
@@ -198,6 +269,8 @@ fn Ranges.legs(self, start: Int, end: Int) -> List<Leg> fails BadRange {
   }
 
   if not (0 <= start < end <= @plan.size()) { fail BadRange { start, end, size: @plan.size() } }
+  if end - start < @plan.shortest() { fail BadRange { start, end, size: -@plan.shortest() } }
+  if end - start > @plan.longest() { fail BadRange { start, end, size: -@plan.longest() } }
   route(@plan.layout, start, end)
 }
 

@@ -7,8 +7,13 @@ fn append_counted(left: Counted, right: Counted) -> Counted {
   Counted { items: left.items + right.items, calls: left.calls + right.calls + 1 }
 }
 
-fn counted(size: Size, limit: Limit) -> Ranges<Counted> {
-  Ranges.new(singletons(size).map(items => Counted { items, calls: 0 }), append_counted, limit)
+fn counted(size: Size, limit: Limit, lengths: Lengths = Lengths.all()) -> Ranges<Counted> {
+  Ranges.new(
+    singletons(size).map(items => Counted { items, calls: 0 }),
+    append_counted,
+    limit,
+    lengths,
+  )
 }
 
 // Checks a range's summary and its pieces, and returns the calls that its query made.
@@ -192,4 +197,135 @@ test "for a long sequence too, a limit on stored results gets the fewest calls t
   plan = Plan.new(size, :stored(stored))
   expect plan.stored() <= stored
   expect plan.max_calls() == 0 or Plan.new(size, :calls(plan.max_calls() - 1)).stored() > stored
+}
+
+fn then(left: Text, right: Text) -> Text { left + right }
+
+fn letters(limit: Limit, lengths: Lengths) -> Ranges<Text> {
+  Ranges<Text>.new(["a", "b", "c", "d", "e", "f", "g", "h", "i", "j"], then, limit, lengths)
+}
+
+// The message that a range is refused with, which is the same for its summary and its pieces.
+fn refusal<T: Owned + Copy>(ranges: Ranges<T>, start: Int, end: Int) -> Text {
+  _ = ranges.summary(start, end) catch BadRange(problem) {
+    _ = ranges.pieces(start, end) catch BadRange(same) {
+      expect same == problem
+      return "{problem}"
+    }
+  }
+
+  "answered"
+}
+
+test "ten letters answer each range of three or four in one call, and refuse the others" {
+  ranges = letters(:calls(1), Lengths.new(shortest: 3, longest: 4))
+  expect (ranges.summary(2, 5), ranges.summary(6, 10)) == ("cde", "ghij")
+  for length in 3..=4 {
+    for start in 0..=10 - length {
+      expect ranges.summary(start, start + length) == "abcdefghij"[start..start + length]
+      expect ranges.pieces(start, start + length).size <= 2
+    }
+  }
+
+  expect refusal(ranges, 2, 4) == "the range 2..4 is too short: the plan's shortest is 3"
+  expect refusal(ranges, 2, 7) == "the range 2..7 is too long: the plan's longest is 4"
+  expect refusal(ranges, 8, 13) == "the range 8..13 isn't inside 0..10"
+  expect refusal(ranges, -1, 1) == "the range -1..1 isn't inside 0..10"
+  expect refusal(ranges, 4, 4) == "the range 4..4 has no items"
+  expect refusal(ranges, 9, 2) == "the range 9..2 has no items"
+}
+
+fn check_lengths(size: Size, limit: Limit, shortest: Int, longest: Int) {
+  ranges = counted(size, limit, Lengths.new(shortest, longest))
+  plan = ranges.plan
+  expect ranges.store.values.size == size + plan.stored()
+  expect (plan.shortest(), plan.longest()) == (shortest, min(longest, size))
+  expect size == 0 or plan.max_calls() < plan.longest()
+  match limit {
+    :calls(calls) => expect plan.max_calls() <= calls
+    :stored(stored) => expect plan.stored() <= stored
+  }
+
+  for end in 1..=size {
+    for start in 0..end {
+      if shortest <= end - start <= longest {
+        expect check_range(ranges, start, end) <= plan.max_calls()
+      } else {
+        expect refusal(ranges, start, end)
+          .contains(if end - start < shortest { "short" } else { "long" })
+      }
+    }
+  }
+}
+
+test "a short sequence answers just the lengths that were planned for, whichever they are" {
+  size = each(0, 1, 2, 5, 12)
+  limit: Limit = each(:calls(0), :calls(1), :calls(2), :calls(4), :stored(0), :stored(6))
+  for longest in 1..=size + 2 {
+    for shortest in 1..=longest { check_lengths(size, limit, shortest, longest) }
+  }
+}
+
+test "the planned lengths are answered where levels are nested" {
+  (shortest, longest) = each((1, 9), (7, 30), (16, 16), (40, 200))
+  check_lengths(101, :calls(each(0, 1, 2, 3, 6)), shortest, longest)
+}
+
+test "a longest that the limit can walk stores nothing" {
+  plan = Plan.new(1000, each(:calls(3), :calls(50), :stored(0)), Lengths.new(longest: 4))
+  expect (plan.stored(), plan.calls_to_build(), plan.max_calls()) == (0, 0, 3)
+  expect (plan.shortest(), plan.longest()) == (1, 4)
+  expect plan.build(numbers(0, 1000), never_called).summary(0, 5) fails BadRange { .. }
+}
+
+test "with no calls, only the ranges up to the longest are stored and counted" {
+  expect Plan.new(10, :calls(0)).stored() == 45
+  expect Plan.new(10, :calls(0), Lengths.new(longest: 3)).stored() == 17
+  expect Plan.new(1 << 33, :calls(0), Lengths.new(longest: 2)).stored() == 8_589_934_591
+  expect Plan.new(1 << 56, :calls(0), Lengths.new(longest: 1000)) fails TooManyResults { .. }
+}
+
+test "a million items store no more than was asked for" {
+  (lengths, most) = each(
+    (Lengths.new(longest: 60), [5_100_000, 2_800_000, 2_000_000]),
+    (Lengths.new(shortest: 60, longest: 1440), [7_200_000, 2_500_000, 2_100_000]),
+    (Lengths.new(shortest: 1440, longest: 1440), [2_100_000, 2_100_000, 2_100_000]),
+    (Lengths.new(shortest: 1000), [10_400_000, 2_700_000, 2_100_000]),
+  )
+  for calls in 1..=3 {
+    expect Plan.new(1_000_000, :calls(calls), lengths).stored() <= most[calls - 1]
+  }
+}
+
+test "a longest above the number of items counts as that number" {
+  plan = Plan.new(1_000_000, :calls(3), Lengths.new(shortest: 1, longest: 2_000_000))
+  whole = Plan.new(1_000_000, :calls(3))
+  expect (plan.shortest(), plan.longest(), plan.stored()) == (1, 1_000_000, 3_197_587)
+  expect (whole.shortest(), whole.longest(), whole.stored()) == (1, 1_000_000, 3_197_587)
+}
+
+fn build_without_combining(shortest: Int, longest: Int?) {
+  _ = Ranges.new(numbers(0, 10), never_called, :calls(0), Lengths.new(shortest, longest))
+}
+
+test "bad lengths fail before anything is combined" {
+  expect build_without_combining(0, none) fails BadLengths { .. }
+  expect build_without_combining(1, 0) fails BadLengths { .. }
+  expect build_without_combining(5, 3) fails BadLengths { .. }
+}
+
+test "a shortest above the number of items stores nothing, and refuses every range" {
+  shortest = each(11, 20, Int.max_value())
+  limit: Limit = each(:calls(0), :calls(2), :stored(50))
+  ranges = Ranges.new(numbers(0, 10), never_called, limit, Lengths.new(shortest))
+  expect (ranges.plan.stored(), ranges.plan.max_calls()) == (0, 0)
+  expect refusal(ranges, 0, 10) == "the range 0..10 is too short: the plan's shortest is {shortest}"
+  expect Plan.new(1 << 40, limit, Lengths.new(shortest: 1 << 41)).stored() == 0
+}
+
+test "no items with a longest plan and build" {
+  plan = Plan.new(0, each(:calls(0), :stored(0)), Lengths.new(longest: 5))
+  expect (plan.stored(), plan.longest()) == (0, 0)
+  expect refusal(plan.build(numbers(0, 0), never_called), 0, 1)
+    == "the range 0..1 isn't inside 0..0"
 }

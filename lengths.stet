@@ -6,7 +6,8 @@ pub type Length = Int where it >= 1
 
 // Both ends are included. Once they're narrowed to a row, the longest may be below the shortest,
 // and then no range is allowed.
-pub type Lengths { pub readonly shortest: Length, pub readonly longest: Int } where longest >= 0
+pub type Lengths { pub readonly shortest: Int, pub readonly longest: Int }
+  where shortest >= 1, longest >= 0
 
 pub data BadLengths { shortest: Int, longest: Int? }
 
