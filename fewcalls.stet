@@ -68,8 +68,29 @@ pub fn Plan.new(size: Size, limit: Limit, lengths: Lengths = Lengths.all()) -> P
 
   claim if succeeds and lengths.shortest > size { result.stored() == 0 }
 
-  layout = find_layout(size, limit, lengths) else fail TooManyResults { size }
+  layout = cheapest_layout(size, limit, lengths) else fail TooManyResults { size }
   Plan { layout, lengths: lengths.within(size) }
+}
+
+// The search for some lengths skips cuts that the one for all lengths tries. A layout for all of
+// them would do too, so comparing the two is what keeps lengths from ever costing more.
+fn cheapest_layout(size: Size, limit: Limit, lengths: Lengths) -> Frozen<Layout>? {
+  if lengths.shortest == 1 and lengths.longest >= size {
+    return find_layout(size, limit, Lengths.all())
+  }
+
+  narrow = try find_layout(size, limit, lengths)
+  if cost(narrow, limit) == 0 { return narrow }
+  whole = find_layout(size, limit, Lengths.all()) else return narrow
+  if cost(whole, limit) < cost(narrow, limit) { whole } else { narrow }
+}
+
+// What's kept low under each kind of limit.
+fn cost(layout: Layout, limit: Limit) -> Int {
+  match limit {
+    :calls(_) => layout.stored
+    :stored(_) => max(layout.max_pieces, 1) - 1
+  }
 }
 
 fn find_layout(size: Size, limit: Limit, lengths: Lengths) -> Frozen<Layout>? {

@@ -329,3 +329,39 @@ test "no items with a longest plan and build" {
   expect refusal(plan.build(numbers(0, 0), never_called), 0, 1)
     == "the range 0..1 isn't inside 0..0"
 }
+
+// Checks how the plans for some lengths compare under each of these limits on calls, and under the
+// limits on storage that they just fit in and just don't.
+fn check_costs(size: Size, lengths: Lengths, limits: Size) {
+  plans = List.filled_by(limits, calls => Plan.new(size, :calls(calls), lengths))
+  expect plans.map(plan => plan.stored()).reversed().is_sorted()
+  for calls, plan in plans {
+    expect plan.stored() <= Plan.new(size, :calls(calls)).stored()
+    for stored in max(plan.stored() - 1, 0)..=plan.stored() {
+      ceiling = Plan.new(size, :stored(stored), lengths).max_calls()
+      expect ceiling <= Plan.new(size, :stored(stored)).max_calls()
+      if plans.filter(it => it.stored() <= stored).map(it => it.max_calls()).min() is some(fewest) {
+        expect ceiling == fewest
+      }
+    }
+  }
+}
+
+test "lengths never cost more, more calls never store more, and storage gets the fewest calls" {
+  size = each(3, 11, 17, 40)
+  for longest in 1..=size {
+    for shortest in Set.of([1, (longest + 1) / 2, longest]) {
+      check_costs(size, Lengths.new(shortest, longest), min(longest + 1, 12))
+    }
+  }
+}
+
+type Extra = Int where 0 <= it <= 3000
+
+test "the costs compare in the same ways for a long sequence" (
+  below: Extra,
+  above: Extra,
+  more: Extra,
+) {
+  check_costs(200 + more, Lengths.new(1 + below / 10, 1 + below / 10 + above), 5)
+}

@@ -1,6 +1,6 @@
 // This file is only here for its proofs, and the package's users can't import it.
 
-import ./fewcalls { Limit, Ranges }
+import ./fewcalls { Lengths, Limit, Plan, Ranges }
 import ./operation { Bracketing, Operation }
 
 // The package's claims count and describe the calls of `apply`. This shows that each of those is
@@ -16,6 +16,19 @@ pub fn difference(left: Int, right: Int) -> Int {
 fn subtract_by_name(left: Int, right: Int) -> Int { subtract(left, right) }
 
 fn subtract(left: Int, right: Int) -> Int { left - right }
+
+// Giving lengths never costs more storage for a limit on calls, or a higher ceiling for a limit on
+// storage. Nor does it make planning fail.
+pub fn lengths_cost_no_more(size: Size, limit: Limit, lengths: Lengths) -> Bool {
+  claim succeeds and result
+
+  whole = Plan.new(size, limit) catch _ { return true }
+  narrow = Plan.new(size, limit, lengths)
+  match limit {
+    :calls(_) => narrow.stored() <= whole.stored()
+    :stored(_) => narrow.max_calls() <= whole.max_calls()
+  }
+}
 
 // The summary of a range never comes from an item outside it, and never overlooks one inside it.
 // This is said without the package's own terms, and shows that its claims about associative
