@@ -25,7 +25,7 @@ pub type BadLengths = range_lengths.BadLengths
 
 // What a sequence will cost. It's worked out from the number of items, without combining any.
 pub type Plan { layout: Frozen<Layout>, lengths: Lengths }
-  where layout.serves(lengths) and lengths.longest <= layout.size
+  claim @layout.serves(@lengths) and @lengths.longest <= @layout.size
 
 // With no calls, each range up to the longest has its own result, and over 2^32 items may have more
 // than an Int can count.
@@ -61,7 +61,7 @@ pub fn Plan.new(size: Size, limit: Limit, lengths: Lengths = Lengths.all()) -> P
 
   // No query takes more calls than combining its items one by one, and if the limit allows that or
   // there's no range to ask about, nothing is stored.
-  claim if succeeds and size > 0 { result.max_calls() < result.longest() }
+  claim if succeeds and result.longest() > 0 { result.max_calls() < result.longest() }
   claim if succeeds and limit is :calls(calls) and calls >= result.longest() - 1 {
     result.stored() == 0
   }

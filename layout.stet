@@ -101,16 +101,10 @@ pub fn Layout.bare(size: Size, lengths: Lengths) -> Layout {
 pub fn Layout.every_range(size: Size, lengths: Lengths) -> Layout? {
   require lengths.longest >= 1
 
-  stored = try Int.of(count_long_ranges(size, lengths.longest))
+  top = min(size, lengths.longest)
+  stored = try Int.of(i128(top - 1) * (2 * size - top) / 2)
   shape = Shape.every_range(lengths.longest)
   Layout { size, lengths, shape, height: 0, max_pieces: 1, stored, calls_to_build: stored }
-}
-
-fn count_long_ranges(size: Size, longest: Length) -> i128 {
-  claim result == long_ranges(size, longest)
-
-  first = min(size, longest)
-  i128(first) * (first - 1) / 2 + i128(size - first) * (first - 1)
 }
 
 pub fn Layout.divided(take level: Level) -> Layout {
@@ -212,16 +206,18 @@ pub fn Level.upper_offset(self) -> Int { @tail_offset() + @tail.stored }
 // A layout that stores every range keeps a leftward run from each point in turn. This finds the one
 // whose ranges have this last unit.
 pub fn every_range_offset(last: Size, longest: Length) -> Int {
-  require count_long_ranges(last, longest) <= max_size
+  require i128(min(last, longest)) * last <= 1 << 60
   claim result == long_ranges(last, longest) and result >= 0
 
-  Int(count_long_ranges(last, longest))
+  top = min(last, longest)
+  (top - 1) * (2 * last - top) / 2
 }
 
 // The claims are written in these terms, whose arithmetic can't overflow.
 
 // How many of a row's ranges have from two units up to the longest.
 pub spec fn long_ranges(size: Int, longest: Int) -> Int {
+  if longest < 1 { return 0 }
   if size <= longest { return size * (size - 1) / 2 }
   longest * (longest - 1) / 2 + (size - longest) * (longest - 1)
 }

@@ -30,7 +30,14 @@ pub fn Planner.smallest(
   max_pieces: Size,
 ) -> Frozen<Layout>? {
   claim if result is some(layout) { answers(layout, size, lengths, max_pieces) }
-  claim if result is some(layout) and max_pieces >= 2 { suits(layout, size, lengths, max_pieces) }
+  claim if result is some(layout) and max_pieces >= min(2, lengths.most_units(size)) {
+    suits(layout, size, lengths, max_pieces)
+  }
+
+  claim if result is some(layout) and max_pieces == 1 {
+    layout.stored <= long_ranges(size, lengths.longest)
+  }
+
   claim if result is some(layout) { layout.calls_to_build <= layout.stored + size }
   claim (result is none) == is_impossible(size, lengths, max_pieces)
   claim terminates
@@ -47,6 +54,7 @@ pub fn Planner.fewest_pieces(
 ) -> Frozen<Layout> {
   claim answers(result, size, lengths, size) and result.stored <= max_stored
   claim result.calls_to_build <= result.stored + size
+  claim if lengths.most_units(size) == 0 { result.stored == 0 }
   claim terminates
 
   var best = Frozen.of(Layout.bare(size, lengths))
@@ -74,7 +82,14 @@ fn Planner.smallest_within(
 ) -> Frozen<Layout>? {
   proved require halvings(size) <= levels
   claim if result is some(layout) { answers(layout, size, lengths, max_pieces) }
-  claim if result is some(layout) and max_pieces >= 2 { suits(layout, size, lengths, max_pieces) }
+  claim if result is some(layout) and max_pieces >= min(2, lengths.most_units(size)) {
+    suits(layout, size, lengths, max_pieces)
+  }
+
+  claim if result is some(layout) and max_pieces == 1 {
+    layout.stored <= long_ranges(size, lengths.longest)
+  }
+
   claim if result is some(layout) {
     layout.calls_to_build <= layout.stored + size and layout.height <= halvings(size)
   }
@@ -128,7 +143,7 @@ fn Planner.search(
   decreases 5 * levels + 2
 
   var best: Layout? = none
-  @try_windows(size, lengths, max_pieces, levels, edit best)
+  if lengths.longest < size { @try_windows(size, lengths, max_pieces, levels, edit best) }
   @try_walks(size, lengths, max_pieces, levels, edit best)
   if max_pieces >= 3 { @try_runs(size, lengths, max_pieces, levels, edit best) }
 
@@ -232,6 +247,9 @@ fn Planner.try_runs(
   widest = min(2 * size.isqrt() + 2, lengths.longest)
   var width = 2
   while width <= widest {
+    // From a width of three, the runs and the totals alone store size - 2 results or more.
+    if width >= 3 and to_beat(size, best) <= size - 2 { return }
+
     // The head and the tail have runs from one side only, so it may pay to make them larger.
     for spare in 1..=2 {
       blocks = size / width - spare
@@ -271,7 +289,9 @@ fn Planner.try_cut(
   ends = size - 2 - blocks * (block_size + 2)
   (head_size, tail_size) = (ends / 2, ends - ends / 2)
   reach = pieces_to_dividers(has_runs, head_size, block_size, tail_size)
-  if reach > max_pieces { return }
+
+  // The totals need a piece too, unless no range is long enough to cover a block.
+  if reach + (if lengths.longest < block_size + 2 { 0 } else { 1 }) > max_pieces { return }
 
   var room = to_beat(size, best) - blocks - run_results(has_runs, ends, blocks, block_size)
   if room <= 0 { return }
@@ -319,15 +339,15 @@ spec fn suits(layout: Layout, size: Size, lengths: Lengths, max_pieces: Int) -> 
     and layout.stored <= size * halvings(size) <= size * max_height
     and layout.calls_to_build <= layout.stored + size
     and layout.height <= halvings(size)
+    and if lengths.most_units(size) <= max_pieces { layout.calls_to_build == 0 }
 }
 
 // It answers those lengths in a row of that size, in no more pieces than the limit or than a bare
-// layout would take. If a bare one keeps to the limit, nothing is combined.
+// layout would take.
 spec fn answers(layout: Layout, size: Size, lengths: Lengths, max_pieces: Int) -> Bool {
   layout.size == size
     and layout.serves(lengths)
     and layout.max_pieces <= min(max_pieces, lengths.most_units(size))
-    and if lengths.most_units(size) <= max_pieces { layout.calls_to_build == 0 }
 }
 
 spec fn is_impossible(size: Size, lengths: Lengths, max_pieces: Int) -> Bool {

@@ -31,15 +31,18 @@ pub fn route(layout: Layout, start: Int, end: Int) -> List<Leg> {
   legs
 }
 
-// Adds the legs from one of a row's points to another.
+// Adds the legs from one of a row's points to another. The length is tested once, in `route`, since
+// a `require` here would slow each level of every query.
 fn cross(layout: Layout, place: Place, start: Int, end: Int, edit legs: List<Leg>) {
   require 0 <= start <= end <= layout.size and place.fits(layout.size)
-  require start == end or layout.lengths.allows(end - start)
   require place.results + layout.stored <= max_size
   decreases 2 * layout.height + 1
+  spec is_allowed = start == end or layout.lengths.allows(end - start)
   claim continues(old legs, legs, place.row(), start, end)
-  claim legs.size <= old legs.size + layout.max_pieces
-  claim every leg in legs { (old legs).has(leg) or offers(layout, place.row(), leg) }
+  claim if is_allowed { legs.size <= old legs.size + layout.max_pieces }
+  claim if is_allowed {
+    every leg in legs { (old legs).has(leg) or offers(layout, place.row(), leg) }
+  }
 
   match layout.shape {
     :bare => walk(place, start, end, edit legs)
@@ -50,17 +53,20 @@ fn cross(layout: Layout, place: Place, start: Int, end: Int, edit legs: List<Leg
   }
 }
 
-fn cross_level(level: Level, place: Place, start: Int, end: Int, edit legs: List<Leg>) {
+// Without `inline`, a query runs about a tenth more instructions.
+inline fn cross_level(level: Level, place: Place, start: Int, end: Int, edit legs: List<Leg>) {
   require 0 <= start <= end <= level.units() and place.fits(level.units())
-  require start == end or level.lengths.allows(end - start)
   require place.results + level.upper_offset() + level.totals.stored <= max_size
   decreases 2 * level.height
+  spec is_allowed = start == end or level.lengths.allows(end - start)
   claim continues(old legs, legs, place.row(), start, end)
-  claim legs.size <= old legs.size + level.most_pieces()
-  claim every leg in legs {
-    (old legs).has(leg)
-      or is_unit(place.row(), level.size(), leg)
-      or is_level_result(level, place.row(), leg)
+  claim if is_allowed { legs.size <= old legs.size + level.most_pieces() }
+  claim if is_allowed {
+    every leg in legs {
+      (old legs).has(leg)
+        or is_unit(place.row(), level.size(), leg)
+        or is_level_result(level, place.row(), leg)
+    }
   }
 
   if end < level.divider(0) {
@@ -81,10 +87,22 @@ fn cross_level(level: Level, place: Place, start: Int, end: Int, edit legs: List
 
   reach(level, place, start, level.divider(first), level.leftward_offset(first), edit legs)
   if first < last {
+    prove level.head_offset() <= level.upper_offset()
+    prove if is_allowed { level.totals.lengths.allows(last - first) } by {
+      spans_few_blocks(level, first, last)
+    }
+
     cross(level.totals, place.totals(level), first, last, edit legs)
   }
 
   reach(level, place, level.divider(last), end, level.rightward_offset(last), edit legs)
+}
+
+// The blocks between two dividers are no more than fit in a range that covers them.
+proof fn spans_few_blocks(level: Level, first: Int, last: Int) {
+  claim if first < last and level.point(last) - level.point(first) <= level.lengths.longest {
+    last - first <= level.lengths.longest / (level.block.size + 2)
+  }
 }
 
 fn first_divider_from(level: Level, point: Int) -> Int {

@@ -132,6 +132,7 @@ fn Store.fill_level(edit self, level: Level, place: Place) {
   @fill(level.head, place.head(level))
   @fill_blocks(level, place)
   @fill(level.tail, place.tail(level))
+  prove if is_ready { @has_results(level.tail, row.tail(level)) }
   if level.blocks() > 0 { @fill(level.totals, place.totals(level)) }
 
   // Each part is still here. Taking them one at a time keeps the search short.
