@@ -28,6 +28,8 @@ demo/main.stet is a longer program, which multiplies matrices.
 |-|-|
 | `Plan.new(size, :calls(n))` | Plans for at most n calls a query, with the least storage that it can find. |
 | `Plan.new(size, :stored(n))` | Plans for at most n stored results, with the fewest calls that it can find. |
+| `Lengths.new(shortest: s, longest: l)` | The lengths of range to plan for, as a last argument of `Plan.new` or `Ranges.new`. Either may be left out. |
+| `plan.shortest()`, `plan.longest()` | The lengths that it answers. The longest is never above the number of items. |
 | `plan.stored()` | Exactly how many results will be stored, besides the items. |
 | `plan.max_calls()` | No query makes more combining calls than this. |
 | `plan.calls_to_build()` | Exactly how many combining calls building will make. |
@@ -37,12 +39,42 @@ demo/main.stet is a longer program, which multiplies matrices.
 | `ranges.pieces(start, end)` | The items and stored results that `summary` combines, in order. It borrows them, and combines nothing. |
 | `ranges.items()`, `ranges.plan` | The items, and the plan that it was built by. |
 
-- `summary` and `pieces` fail with `BadRange` if the range is empty, backward or outside the items.
+- `summary` and `pieces` fail with `BadRange` if the range is empty, backward or outside the items, or else if its length wasn't planned for. In that last case, `problem.missed_length()` is the plan's shortest or longest, and the `size` field is the negative of that, and not the number of items.
+- `Lengths.new` fails with `BadLengths` if a length is below 1, or the shortest is above the longest. A shortest above the number of items is allowed, and that plan stores nothing and refuses every range.
 - `combine` is kept, so it's a named function, which may have some arguments filled in, as in `multiply(_, _, modulus)`. It can't fail or use ports.
 - Float arithmetic is only nearly associative, so its summaries may round differently than a left-to-right loop does.
 - Building combines ranges that you may never ask for, and groups them in its own way. So a function that can overflow may panic where a left-to-right loop wouldn't.
 - Planning is quick for any sequence that fits in memory, but can take seconds or minutes from about 2^40 items.
-- Every limit can be met, except `:calls(0)` for over 2^32 items. That has more results than an Int can count, and fails with `TooManyResults`.
+- Every limit can be met, except `:calls(0)` when the ranges of two items up to the longest are more than an Int can count. That fails with `TooManyResults`, and with no lengths it's over 2^32 items.
+
+## A rolling window
+If you'll only ask about some lengths of range, say so, and less is stored. Lengths count items, and include both ends.
+
+```stet
+import me/fewcalls { BadRange, Lengths, Ranges }
+
+fn add(left: Int, right: Int) -> Int { left + right }
+
+fn main() {
+  visits = List.filled_by(10_000, minute => minute / 1000)
+  day = Lengths.new(shortest: 1440, longest: 1440)
+  days = Ranges.new(visits, add, :calls(1), day)
+
+  // It stores 17,188 results. Without the lengths, that would be 103,644.
+  Console.print("{days.plan.stored()} stored results, {days.plan.max_calls()} call a query")
+
+  var busiest = 0, most = 0
+  for start in 0..=days.items().size - 1440 {
+    total = days.summary(start, start + 1440)
+    if total > most { (busiest, most) = (start, total) }
+  }
+
+  Console.print("the busiest day began at minute {busiest}, with {most} visits")
+
+  // the range 0..60 is too short: the plan's shortest is 1440
+  _ = days.summary(0, 60) catch BadRange(problem) { Console.print("{problem}") }
+}
+```
 
 ## What it costs
 The builder picks evenly spaced dividing points, and stores the summaries that run outward from each. It then does the same inside the blocks between them, and for the row of the blocks' totals. With calls to spare, a level keeps only its totals. It tries many spacings on each level, and keeps the smallest. For a million items:
@@ -51,7 +83,17 @@ The builder picks evenly spaced dividing points, and stores the summaries that r
 |-|-:|-:|-:|-:|-:|-:|-:|-:|
 | Stored results for each item | 500,000 | 17.0 | 6.0 | 3.2 | 2.4 | 1.1 | 0.16 | 0.002 |
 
-Planning that many takes under 20 ms. Besides your own function's time, building takes some tens of nanoseconds a result, and a query of a few calls takes under a microsecond.
+With lengths, it leaves out the results that only shorter or longer ranges would use, though a few that it keeps may go unused. A million items then store this many million results:
+
+| Lengths | 1 call | 2 calls | 3 calls |
+|-|-:|-:|-:|
+| Any | 17.0 | 6.0 | 3.2 |
+| Up to 60 | 5.0 | 2.7 | 1.9 |
+| 60 to 1,440 | 6.9 | 2.4 | 2.0 |
+| Exactly 1,440 | 2.0 | 2.0 | 2.0 |
+| 1,000 or more | 10.0 | 2.6 | 2.0 |
+
+Planning that many takes some 20 ms at most, or up to about 100 ms with lengths. Besides your own function's time, building takes some tens of nanoseconds a result, and a query of a few calls takes under a microsecond.
 
 ## What's proved
 With any combining function, for every call that returns:
@@ -62,7 +104,10 @@ With any combining function, for every call that returns:
 - No query makes more calls than `max_calls()`, and a plan keeps to the limit that you gave it.
 - Planning combines nothing, and nor does a call that fails. `plan.build` and `Ranges.new` store exactly `stored()` results, in exactly `calls_to_build()` calls. That's at most one call for each result, and one more for each item.
 - With `:calls(1)` or more, at most log2(size) results are stored for each item.
-- A call fails just in the cases that are listed above.
+- A call fails just in the cases that are listed above. So every range of a planned length is answered, wherever it starts, and any other is refused with no call.
+- Giving lengths never stores more under a limit on calls, never raises `max_calls()` under a limit on storage, and never makes planning fail.
+- `max_calls()` is below the longest length, unless there are no items. Nothing is stored if the limit on calls is the longest less one, or more, or if the shortest is above the number of items.
+- With `:calls(0)`, at most one result is stored for each range of two items up to the longest.
 
 Every call does return or fail, unless your function panics or never ends, or memory runs out. The package's own code can't panic, and its recursions have a limited depth.
 
@@ -76,5 +121,6 @@ Every call does return or fail, unless your function panics or never ends, or me
 If your function itself queries a `Ranges` of the same type of item, the prover sees a recursion that may never end. The program still runs and releases, but not with `must not panic`, or with a proof that relies on the package's claims.
 
 ### Only tested
-- The storage is as small as the table says, allowing more calls never stores more, and a limit on storage gets the fewest calls that any limit on calls would fit in it. The storage isn't always the least possible, and for a short sequence it can be two or three times that.
+- The storage is as small as the tables say. For the same lengths, allowing more calls never stores more, and a limit on storage gets the fewest calls that any limit on calls would fit in it. The storage isn't always the least possible, and for a short sequence it can be two or three times that.
+- Which message a failure has, and the numbers in it.
 - Another project can add the package, release a program that uses it, and prove its claims for a type of its own (test/imported.sh and test/any_item.sh).

@@ -30,7 +30,7 @@ pub fn Planner.smallest(
   max_pieces: Size,
 ) -> Frozen<Layout>? {
   claim if result is some(layout) { answers(layout, size, lengths, max_pieces) }
-  claim if result is some(layout) and max_pieces >= min(2, lengths.most_units(size)) {
+  claim if result is some(layout) and max_pieces >= min(2, bare_pieces(size, lengths)) {
     suits(layout, size, lengths, max_pieces)
   }
 
@@ -54,7 +54,7 @@ pub fn Planner.fewest_pieces(
 ) -> Frozen<Layout> {
   claim answers(result, size, lengths, size) and result.stored <= max_stored
   claim result.calls_to_build <= result.stored + size
-  claim if lengths.most_units(size) == 0 { result.stored == 0 }
+  claim if bare_pieces(size, lengths) == 0 { result.stored == 0 }
   claim terminates
 
   var best = Frozen.of(Layout.bare(size, lengths))
@@ -82,7 +82,7 @@ fn Planner.smallest_within(
 ) -> Frozen<Layout>? {
   proved require halvings(size) <= levels
   claim if result is some(layout) { answers(layout, size, lengths, max_pieces) }
-  claim if result is some(layout) and max_pieces >= min(2, lengths.most_units(size)) {
+  claim if result is some(layout) and max_pieces >= min(2, bare_pieces(size, lengths)) {
     suits(layout, size, lengths, max_pieces)
   }
 
@@ -112,7 +112,7 @@ fn Planner.remembered(
   max_pieces: Size,
   levels: Height,
 ) -> Frozen<Layout> {
-  proved require (lengths.most_units(size) <= max_pieces or max_pieces >= 2)
+  proved require (bare_pieces(size, lengths) <= max_pieces or max_pieces >= 2)
     and halvings(size) <= levels
   claim suits(result, size, lengths, max_pieces)
   decreases 5 * levels + 3
@@ -138,7 +138,7 @@ fn Planner.search(
   max_pieces: Size,
   levels: Height,
 ) -> Layout {
-  proved require 2 <= max_pieces < lengths.most_units(size) and halvings(size) <= levels
+  proved require 2 <= max_pieces < bare_pieces(size, lengths) and halvings(size) <= levels
   claim suits(result, size, lengths, max_pieces)
   decreases 5 * levels + 2
 
@@ -160,7 +160,7 @@ fn Planner.halved(
   max_pieces: Size,
   levels: Height,
 ) -> Layout {
-  proved require 2 <= max_pieces < lengths.most_units(size) and halvings(size) <= levels
+  proved require 2 <= max_pieces < bare_pieces(size, lengths) and halvings(size) <= levels
   claim suits(result, size, lengths, max_pieces)
   decreases 5 * levels + 1
 
@@ -181,7 +181,7 @@ fn Planner.try_windows(
   levels: Height,
   edit best: Layout?,
 ) {
-  proved require 2 <= max_pieces < lengths.most_units(size) and halvings(size) <= levels
+  proved require 2 <= max_pieces < bare_pieces(size, lengths) and halvings(size) <= levels
   proved require is_within(best, size, lengths, max_pieces)
   claim is_within(best, size, lengths, max_pieces)
   decreases 5 * levels + 1
@@ -204,7 +204,7 @@ fn Planner.try_walks(
   levels: Height,
   edit best: Layout?,
 ) {
-  proved require 2 <= max_pieces < lengths.most_units(size) and halvings(size) <= levels
+  proved require 2 <= max_pieces < bare_pieces(size, lengths) and halvings(size) <= levels
   proved require is_within(best, size, lengths, max_pieces)
   claim is_within(best, size, lengths, max_pieces)
   decreases 5 * levels + 1
@@ -239,7 +239,7 @@ fn Planner.try_runs(
   levels: Height,
   edit best: Layout?,
 ) {
-  proved require 2 <= max_pieces < lengths.most_units(size) and halvings(size) <= levels
+  proved require 2 <= max_pieces < bare_pieces(size, lengths) and halvings(size) <= levels
   proved require is_within(best, size, lengths, max_pieces)
   claim is_within(best, size, lengths, max_pieces)
   decreases 5 * levels + 1
@@ -279,7 +279,7 @@ fn Planner.try_cut(
   cut: Cut,
   edit best: Layout?,
 ) {
-  proved require 2 <= max_pieces < lengths.most_units(size) and halvings(size) <= levels
+  proved require 2 <= max_pieces < bare_pieces(size, lengths) and halvings(size) <= levels
   proved require cut.blocks * (cut.block_size + 2) <= size - 2 and cut.block_size <= size / 2
   proved require is_within(best, size, lengths, max_pieces)
   claim is_within(best, size, lengths, max_pieces)
@@ -320,10 +320,22 @@ fn Planner.try_cut(
 // each level.
 fn to_beat(size: Size, best: Layout?) -> Int { best?.stored else (size * max_height) }
 
+// These two restate `Lengths.most_units` and `Layout.serves`. If a `proved require` called ordinary
+// code, an importer's `must not panic` couldn't rely on it, and test/any_item.sh would fail.
+spec fn bare_pieces(size: Int, lengths: Lengths) -> Int {
+  if lengths.shortest > lengths.longest or lengths.shortest > size { return 0 }
+  min(lengths.longest, size)
+}
+
+spec fn serves(layout: Layout, lengths: Lengths) -> Bool {
+  layout.lengths.shortest <= lengths.shortest
+    and layout.lengths.longest >= min(lengths.longest, layout.size)
+}
+
 spec fn is_within(best: Layout?, size: Int, lengths: Lengths, max_pieces: Int) -> Bool {
   if best is some(layout) {
     layout.size == size
-      and layout.serves(lengths)
+      and serves(layout, lengths)
       and layout.max_pieces <= max_pieces
       and layout.stored < size * max_height
       and layout.calls_to_build <= layout.stored + size
@@ -339,19 +351,19 @@ spec fn suits(layout: Layout, size: Size, lengths: Lengths, max_pieces: Int) -> 
     and layout.stored <= size * halvings(size) <= size * max_height
     and layout.calls_to_build <= layout.stored + size
     and layout.height <= halvings(size)
-    and if lengths.most_units(size) <= max_pieces { layout.calls_to_build == 0 }
+    and if bare_pieces(size, lengths) <= max_pieces { layout.calls_to_build == 0 }
 }
 
 // It answers those lengths in a row of that size, in no more pieces than the limit or than a bare
 // layout would take.
 spec fn answers(layout: Layout, size: Size, lengths: Lengths, max_pieces: Int) -> Bool {
   layout.size == size
-    and layout.serves(lengths)
-    and layout.max_pieces <= min(max_pieces, lengths.most_units(size))
+    and serves(layout, lengths)
+    and layout.max_pieces <= min(max_pieces, bare_pieces(size, lengths))
 }
 
 spec fn is_impossible(size: Size, lengths: Lengths, max_pieces: Int) -> Bool {
-  max_pieces < lengths.most_units(size)
+  max_pieces < bare_pieces(size, lengths)
     and (max_pieces == 0
       or (max_pieces == 1 and long_ranges(size, lengths.longest) > Int.max_value()))
 }

@@ -82,6 +82,10 @@ inline fn cross_level(level: Level, place: Place, start: Int, end: Int, edit leg
   last = last_divider_up_to(level, end)
   if first > last {
     block = level.divider(last) + 1
+
+    // An importer may have to prove the next call's guards again, and can't without these steps.
+    prove level.block_offset(last) + level.block.stored <= level.upper_offset()
+    prove place.block(level, last).fits(level.block.size)
     return cross(level.block, place.block(level, last), start - block, end - block, edit legs)
   }
 

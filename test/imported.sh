@@ -16,12 +16,42 @@ cat added
 # Users are told of the guards in the generic code, which the README explains, and of no others.
 grep -q "has 11 unproved guards" added
 
-# The README's example comes first, followed by types of item that the package never uses itself.
-sed -n '/^```stet$/,/^```$/p' "$package/README.md" |
-  sed '/^```/d; s/^fn main()/pub fn run()/' > src/example.stet
+readme_example() {
+  awk -v wanted="$1" '/^```$/ { on = 0 } on; /^```stet$/ { on = ++seen == wanted }' \
+    "$package/README.md" | sed 's/^fn main()/pub fn run()/'
+}
+
+# The README's examples come first, followed by types of item that the package never uses itself.
+readme_example 1 > src/example.stet
+readme_example 2 > src/rolling.stet
+
+# This was written before there were lengths. It relies on each call's list of failures, and on the
+# exact fields of a BadRange.
+cat > src/older.stet <<'END'
+import me/fewcalls { BadRange, Limit, Plan, Ranges, TooManyResults }
+
+fn plan(size: Size, limit: Limit) -> Plan fails TooManyResults { Plan.new(size, limit) }
+
+fn add(left: Int, right: Int) -> Int { left + right }
+
+fn build() -> Ranges<Int> fails TooManyResults { Ranges<Int>.new([1, 2, 3], add, :calls(1)) }
+
+fn ask(sums: Ranges<Int>, end: Int) -> Int fails BadRange {
+  if end == 0 { fail BadRange { start: 0, end, size: 3 } }
+  sums.summary(0, end) + sums.pieces(0, end).size
+}
+
+pub fn run() {
+  _ = ask(build(), 4) catch BadRange { start, end, size } {
+    Console.print("{start} {end} {size} {plan(size, :calls(0)).stored()}")
+  }
+}
+END
 
 cat > src/main.stet <<'END'
 import ./example
+import ./older
+import ./rolling
 import me/fewcalls { BadRange, Ranges }
 
 data Matrix { a: F64, b: F64, c: F64, d: F64 }
@@ -45,6 +75,8 @@ fn add_modulo(left: Int, right: Int, modulus: Int) -> Int { (left + right) % mod
 
 fn main() {
   example.run()
+  rolling.run()
+  older.run()
 
   steps = List.filled(40, Matrix { a: 1.0, b: 1.0, c: 1.0, d: 0.0 })
   Console.print("Fibonacci {Ranges.new(steps, multiply, :calls(2)).summary(5, 35).b}")
@@ -68,6 +100,10 @@ diff - printed <<'END'
 bcde
 1..3 is bc
 3..5 is de
+17188 stored results, 1 call a query
+the busiest day began at minute 8560, with 12520 visits
+the range 0..60 is too short: the plan's shortest is 1440
+0 4 3 3
 Fibonacci 832040
 be 2
 or 1
@@ -79,7 +115,7 @@ the range 1..4 isn't inside 0..3
 END
 
 # A user can also prove, for their own type of item, that it can't panic and that a summary is right.
-rm src/example.stet
+rm src/example.stet src/older.stet src/rolling.stet
 cat > src/main.stet <<'END'
 must not panic
 
@@ -95,6 +131,14 @@ fn best(runs: Ranges<Run>, start: Int, end: Int) -> Run {
   runs.summary(start, end)
 }
 
+// With no lengths given, every range inside the items is still proved to be answered.
+fn best_of(take runs: List<Run>) -> Run {
+  claim if old runs.size > 0 { succeeds }
+
+  size = runs.size
+  Ranges<Run>.new(runs, better, :calls(1)).summary(0, size)
+}
+
 fn main() {
   runs = Ranges<Run>.new(
     [Run { score: 1.5, name: "a" }, Run { score: 4.0, name: "b" }, Run { score: 2.0, name: "c" }],
@@ -102,8 +146,10 @@ fn main() {
     :calls(0),
   )
   Console.print("{best(runs, 0, 3).name} from {runs.pieces(0, 3).size} piece")
+  Console.print(best_of(runs.items()).name)
 }
 END
 
 stet release
-test "$(out/main)" = "b from 1 piece"
+test "$(out/main)" = "b from 1 piece
+b"

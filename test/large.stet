@@ -1,6 +1,6 @@
 // Builds sequences of a million items, and checks many ranges of each, both short and long.
 
-import fewcalls { Limit, Plan, Ranges }
+import fewcalls { BadRange, Lengths, Limit, Plan, Ranges }
 import random
 
 const size = 1_000_000
@@ -14,9 +14,9 @@ fn join(left: Span, right: Span) -> Span {
   Span { start: left.start, end: right.end, calls: left.calls + right.calls + 1 }
 }
 
-fn check(limit: Limit) {
+fn check(limit: Limit, lengths: Lengths = Lengths.all()) {
   began = Clock.monotonic()
-  plan = Plan.new(size, limit)
+  plan = Plan.new(size, limit, lengths)
   is_within_limit = match limit {
     :calls(calls) => plan.max_calls() <= calls
     :stored(stored) => plan.stored() <= stored
@@ -30,8 +30,9 @@ fn check(limit: Limit) {
 
   var rng = random.new(1)
   for _ in 0..queries {
-    start = rng.below(size)
-    end = start + 1 + rng.below(min(size - start, 1 << rng.below(24)))
+    start = rng.below(size - plan.shortest() + 1)
+    choices = min(size - start, plan.longest()) - plan.shortest() + 1
+    end = start + plan.shortest() + rng.below(min(choices, 1 << rng.below(24)))
     summary = ranges.summary(start, end)
     if (summary.start, summary.end) != (start, end) { panic("a summary is wrong") }
 
@@ -40,11 +41,35 @@ fn check(limit: Limit) {
   }
 
   checked = Clock.monotonic()
-  Console.print("{limit}: {plan.max_calls()} calls, {plan.stored()} stored")
+  Console.print("{limit}, lengths {plan.shortest()} to {plan.longest()}:")
+  Console.print("  {plan.max_calls()} calls, {plan.stored()} stored")
   Console.print("  plan {planned - began}, build {built - planned}, queries {checked - built}")
+}
+
+fn add(left: Int, right: Int) -> Int { left + right }
+
+fn check_rolling_day() {
+  day = Lengths.new(shortest: 1440, longest: 1440)
+  sums = Ranges.new(List.filled_by(size, at => at), add, :stored(2_100_000), day)
+  if sums.plan.max_calls() > 1 { panic("a day takes more than one call") }
+  for start in 0..998_561 {
+    if sums.summary(start, start + 1440) != 1440 * start + 1_036_080 { panic("a day is wrong") }
+  }
+
+  for (end, fault) in [(1439, "too short"), (1441, "too long")] {
+    outcome = { "{sums.summary(0, end)}" } catch BadRange(problem) { "{problem}" }
+    if not outcome.contains(fault) { panic("a range that isn't a day is answered") }
+  }
 }
 
 fn main() {
   for calls in [1, 2, 3, 4, 5, 8, 30, 1000] { check(:calls(calls)) }
   for stored in [10_000, size, 5 * size] { check(:stored(stored)) }
+  for (shortest, longest) in [(1, 60), (60, 1440), (1440, 1440), (1000, size), (1, 400_000)] {
+    for calls in [1, 2, 3, 30] { check(:calls(calls), Lengths.new(shortest, longest)) }
+    check(:stored(50_000), Lengths.new(shortest, longest))
+  }
+
+  check(:calls(0), Lengths.new(shortest: 5, longest: 12))
+  check_rolling_day()
 }
