@@ -99,6 +99,15 @@ inline fn cross_level(level: Level, place: Place, start: Int, end: Int, edit leg
     cross(level.totals, place.totals(level), first, last, edit legs)
   }
 
+  // Taking the legs so far on their own keeps the search short.
+  prove if is_allowed {
+    every leg in legs {
+      (old legs).has(leg)
+        or is_unit(place.row(), level.size(), leg)
+        or is_level_result(level, place.row(), leg)
+    }
+  }
+
   reach(level, place, level.divider(last), end, level.rightward_offset(last), edit legs)
 }
 
