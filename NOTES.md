@@ -1,7 +1,7 @@
 # Notes
 
 ## Open questions
-- **May `BadRange` gain a field?** A range of the wrong length has to fail as a `BadRange` whose message gives the plan's shortest or longest, and old programs have to compile unchanged. A fourth field would break each pattern that lists the three, such as `BadRange { start, end, size }`. So for such a range, `size` holds the length that it missed, negated, and not the number of items. A field would be plainer, if breaking those patterns is acceptable.
+- **May `BadRange` gain a field?** A range of the wrong length has to fail as a `BadRange` whose message gives the plan's shortest or longest, and old programs have to compile unchanged. A fourth field would break each pattern that lists the three, such as `BadRange { start, end, size }`. So for such a range, `size` holds the length that it missed, negated, and not the number of items. Its type is therefore wider than Size, so a `must not panic` program that uses it as a Size may have to test it first. A field would be plainer, if breaking those patterns is acceptable.
 
 ## Rules that must always hold
 1. A range's summary is what I'd get by combining its items from left to right, each one once, with no inverse and no identity. If my function isn't quite associative, only the bracketing may differ.
