@@ -1,7 +1,7 @@
 # Notes
 
 ## Open questions
-- **May `BadRange` gain a field?** A range of the wrong length has to fail as a `BadRange` whose message gives the plan's shortest or longest, and old programs have to compile unchanged. A fourth field would break each pattern that lists the three, such as `BadRange { start, end, size }`. So for such a range, `size` holds the length that it missed, negated, and not the number of items. Its type is therefore wider than Size, so a `must not panic` program that uses it as a Size may have to test it first. A field would be plainer, if breaking those patterns is acceptable.
+None.
 
 ## Rules that must always hold
 1. A range's summary is what I'd get by combining its items from left to right, each one once, with no inverse and no identity. If my function isn't quite associative, only the bracketing may differ.
@@ -14,6 +14,8 @@
 8. Every range of a length that I planned for is answered, correctly and within my limit on calls, wherever it starts.
 9. A range of any other length is refused, and costs no call.
 10. Giving lengths never costs me more storage for my limit on calls, or a higher ceiling for my limit on storage.
+11. In a cycle, a range that wraps gives what combining its items in order would, from its start to the last item and on from the first, each one once.
+12. Unless I ask for a cycle, a range that ends beyond the items is refused.
 
 ## Other rules
 - A limit on stored results doesn't count the items, so every such limit, even 0, can be met.
@@ -22,6 +24,8 @@
 - A sequence may be empty. It then has no range to ask about.
 - A range of one piece costs no calls, and its summary is a copy of that piece.
 - A build that needs more memory than there is ends the program, so look at `plan.stored()` first.
-- A range that's empty, backward or outside the items is refused as that, whatever its length.
+- A range that's empty, backward or outside the items is refused as that, whatever its length. In a cycle, only its start can be outside.
+- A bad range's size is always the number of items.
+- My limits and lengths cover a cycle's wrapping ranges too, and its plan counts whatever is stored for them. The items are kept once.
 - A plan whose shortest is above the number of items reports that shortest as it was given, and a ceiling of no calls.
 - For the same lengths, allowing more calls never stores more, and a limit on storage gets the fewest calls that any limit on calls would fit in it.
