@@ -39,7 +39,7 @@ demo/main.stet is a longer program, which multiplies matrices.
 | `ranges.pieces(start, end)` | The items and stored results that `summary` combines, in order. It borrows them, and combines nothing. |
 | `ranges.items()`, `ranges.plan` | The items, and the plan that it was built by. |
 
-- `summary` and `pieces` fail with `BadRange` if the range is empty, backward or outside the items, or else if its length wasn't planned for. In that last case, `problem.missed_length()` is the plan's shortest or longest, and the `size` field is the negative of that, and not the number of items.
+- `summary` and `pieces` fail with `BadRange` if the range is empty, backward or outside the items, or else if its length wasn't planned for. In that last case, `problem.missed_length()` is the plan's shortest or longest. Its `size` is always the number of items.
 - `Lengths.new` fails with `BadLengths` if a length is below 1, or the shortest is above the longest. A shortest above the number of items is allowed, and that plan stores nothing and refuses every range.
 - `combine` is kept, so it's a named function, which may have some arguments filled in, as in `multiply(_, _, modulus)`. It can't fail or use ports.
 - Float arithmetic is only nearly associative, so its summaries may round differently than a left-to-right loop does.

@@ -6,7 +6,7 @@
 
 pub module
 
-import ./layout { Layout, long_ranges, max_size }
+import ./layout { Layout, long_ranges }
 import ./lengths as range_lengths
 import ./operation { Operation }
 import ./planner { Planner, halvings }
@@ -201,15 +201,12 @@ pub fn Ranges.items(self) -> [T] { @store.items() }
 pub data BadRange {
   start: Int,
   end: Int,
-  // The number of items, or for a range of the wrong length, the negative of its `missed_length`.
-  // That has no field of its own, since one more would break each user's pattern that lists these.
-  size: Int where -Int.max_value() <= it <= max_size,
-} where size >= 0 or 0 <= start < end
+  size: Size,           // This is the number of items.
+  missed: Int? = none,  // This is the length that `missed_length` returns.
+} where missed is none or 0 <= start < end
 
 // The plan's shortest if the range is too short, or its longest if the range is too long.
-pub fn BadRange.missed_length(self) -> Int? {
-  if @size < 0 { -@size } else { none }
-}
+pub fn BadRange.missed_length(self) -> Int? { @missed }
 
 BadRange is Shown {
   fn text(self) -> Text {
@@ -289,9 +286,10 @@ fn Ranges.legs(self, start: Int, end: Int) -> List<Leg> fails BadRange {
     result.size > 0 and every leg in result { 0 <= leg.slot < @store.values.size }
   }
 
-  if not (0 <= start < end <= @plan.size()) { fail BadRange { start, end, size: @plan.size() } }
-  if end - start < @plan.shortest() { fail BadRange { start, end, size: -@plan.shortest() } }
-  if end - start > @plan.longest() { fail BadRange { start, end, size: -@plan.longest() } }
+  size = @plan.size()
+  if not (0 <= start < end <= size) { fail BadRange { start, end, size } }
+  if end - start < @plan.shortest() { fail BadRange { start, end, size, missed: @plan.shortest() } }
+  if end - start > @plan.longest() { fail BadRange { start, end, size, missed: @plan.longest() } }
   route(@plan.layout, start, end)
 }
 

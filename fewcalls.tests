@@ -127,8 +127,8 @@ test "with enough calls, nothing is combined until a query needs it" {
 test "a range that's empty, backward or outside the items is refused" {
   ranges = Ranges.new(singletons(4), append, :calls(1))
   (start, end) = each((2, 2), (3, 1), (-1, 2), (0, 5), (4, 5), (Int.min_value(), Int.max_value()))
-  expect ranges.summary(start, end) fails BadRange { start, end, size: 4 }
-  expect ranges.pieces(start, end) fails BadRange { start, end, size: 4 }
+  expect ranges.summary(start, end) fails BadRange { start, end, size: 4, missed: none }
+  expect ranges.pieces(start, end) fails BadRange { start, end, size: 4, missed: none }
 }
 
 test "a sequence may be empty" {
@@ -233,6 +233,14 @@ test "ten letters answer each range of three or four in one call, and refuse the
   expect refusal(ranges, -1, 1) == "the range -1..1 isn't inside 0..10"
   expect refusal(ranges, 4, 4) == "the range 4..4 has no items"
   expect refusal(ranges, 9, 2) == "the range 9..2 has no items"
+}
+
+test "a range of the wrong length gives the number of items, and the length that it missed" {
+  ranges = letters(:calls(20), Lengths.new(shortest: 3, longest: 4))
+  expect ranges.summary(2, 4) fails BadRange { start: 2, end: 4, size: 10, missed: 3 }
+  expect ranges.pieces(2, 7) fails BadRange { start: 2, end: 7, size: 10, missed: 4 }
+  expect BadRange { start: 2, end: 4, size: 10, missed: 3 }.missed_length() == 3
+  expect BadRange { start: 8, end: 12, size: 10 }.missed_length() is none
 }
 
 fn check_lengths(size: Size, limit: Limit, shortest: Int, longest: Int) {

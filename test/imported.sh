@@ -25,8 +25,8 @@ readme_example() {
 readme_example 1 > src/example.stet
 readme_example 2 > src/rolling.stet
 
-# This was written before there were lengths. It relies on each call's list of failures, and on the
-# exact fields of a BadRange.
+# This was written before there were lengths. It relies on each call's list of failures, and on making
+# a BadRange from three fields.
 cat > src/older.stet <<'END'
 import me/fewcalls { BadRange, Limit, Plan, Ranges, TooManyResults }
 
@@ -42,7 +42,7 @@ fn ask(sums: Ranges<Int>, end: Int) -> Int fails BadRange {
 }
 
 pub fn run() {
-  _ = ask(build(), 4) catch BadRange { start, end, size } {
+  _ = ask(build(), 4) catch BadRange { start, end, size, .. } {
     Console.print("{start} {end} {size} {plan(size, :calls(0)).stored()}")
   }
 }
