@@ -45,6 +45,9 @@ internal fn Lengths.within(self, size: Size) -> Lengths {
   Lengths { shortest: @shortest, longest: min(@longest, size) }
 }
 
+// The two parts of a range that's split may be shorter than the shortest.
+internal fn Lengths.and_shorter(self) -> Lengths { Lengths { shortest: 1, longest: @longest } }
+
 // The most units in any range that's allowed in a row, or 0 if none is.
 internal fn Lengths.most_units(self, size: Size) -> Size {
   if @shortest <= min(@longest, size) { min(@longest, size) } else { 0 }

@@ -9,6 +9,11 @@ import ./place { Place, Row }
 // The summary of the items in start..end is kept in this slot.
 pub data Leg { start: Int, end: Int, slot: Int }
 
+// The same slot, for a range that's this many items further on.
+pub spec fn Leg.moved(self, distance: Int) -> Leg {
+  Leg { start: @start + distance, end: @end + distance, slot: @slot }
+}
+
 // Each leg starts where the one before it ended, and none is empty.
 pub spec fn covers(legs: [Leg], start: Int, end: Int) -> Bool {
   if legs.is_empty() { return start == end }

@@ -2,6 +2,7 @@
 
 import ./layout { Layout, Level, height_above }
 import ./lengths { Lengths }
+import ./scheme { Scheme }
 
 pub fn bare(size: Size, lengths: Lengths = Lengths.all()) -> Layout { Layout.bare(size, lengths) }
 
@@ -64,6 +65,19 @@ pub fn narrowed(layout: Layout, lengths: Lengths) -> Layout {
       lengths,
     )
   }
+}
+
+// A cycle with each kind of seam that suits the layout, for ranges of up to this many items.
+pub fn cycles(whole: Layout, longest: Int) -> List<Scheme> {
+  lengths = Lengths.new(longest: longest).within(whole.size)
+  layout = Frozen.of(narrowed(whole, lengths))
+  var schemes: List<Scheme> = [Scheme { layout, lengths, seam: :split }]
+  if lengths.longest >= 2 {
+    schemes.push(Scheme { layout, lengths, seam: :runs })
+    schemes.push(Scheme.every_range(whole.size, lengths) else panic("a sample is small"))
+  }
+
+  schemes
 }
 
 // Joining lists shows any item that's lost, repeated or out of order.

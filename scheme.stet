@@ -1,0 +1,138 @@
+// Adds to a layout what a cycle needs for the ranges that wrap, and finds those ranges' pieces.
+//
+// The seam is the point where the last item meets the first. A range that doesn't cross it is
+// answered by the layout alone, just as if there were no cycle.
+
+must not panic
+
+import ./contents
+import ./layout { Layout, long_ranges, max_size }
+import ./lengths { Lengths }
+import ./place { Row }
+import ./route { Leg, covers, route }
+
+pub type Seam =
+  | open         // The items aren't a cycle, so no range crosses it.
+  | split        // Nothing is stored, and the layout answers the part on each side.
+  | runs         // The summaries that run outward from it are stored, leftward and then rightward.
+  | every_range  // Each range that crosses it is stored, by length and then by end.
+
+// The seam's results are kept after the layout's, and take a call each to make.
+pub data Scheme { layout: Frozen<Layout>, lengths: Lengths, seam: Seam }
+  where lengths.longest <= layout.size,
+    match seam {
+      :open => layout.serves(lengths)
+      :split => layout.serves(lengths.and_shorter())
+      :runs => layout.serves(lengths) and lengths.longest >= 2
+      :every_range => layout.serves(lengths.and_shorter()) and layout.max_pieces == 1
+    },
+    layout.calls_to_build + seam.results(lengths.longest) <= Int.max_value()
+
+// A cycle whose every range is one piece. Returns none if that's more results than an Int can
+// count.
+pub fn Scheme.every_range(size: Size, lengths: Lengths) -> Scheme? {
+  require 1 <= lengths.longest <= size
+
+  if i128(size) * (lengths.longest - 1) > Int.max_value() { return none }
+  layout = try Layout.every_range(size, lengths.and_shorter())
+  Scheme { layout: Frozen.of(layout), lengths, seam: :every_range }
+}
+
+// A range that wraps has an item on each side of the seam, so no run is as long as the longest.
+pub fn Seam.results(self, longest: Size) -> i128 {
+  match self {
+    :open | :split => 0
+    :runs => 2 * (longest - 2)
+    :every_range => i128(longest) * (longest - 1) / 2
+  }
+}
+
+pub fn Scheme.size(self) -> Size { @layout.size }
+
+pub fn Scheme.is_cycle(self) -> Bool { @seam is not :open }
+
+pub fn Scheme.stored(self) -> Int { @layout.stored + @in_seam() }
+
+pub fn Scheme.calls_to_build(self) -> Int { @layout.calls_to_build + @in_seam() }
+
+fn Scheme.in_seam(self) -> Int { Int(@seam.results(@lengths.longest)) }
+
+pub fn Scheme.max_pieces(self) -> Int {
+  match @seam {
+    :open | :every_range => @layout.max_pieces
+    :split => Int(min(2 * i128(@layout.max_pieces), @lengths.most_units(@size())))
+    :runs => max(2, @layout.max_pieces)
+  }
+}
+
+// Lists the pieces of the range, from left to right.
+pub fn Scheme.route(self, start: Int, end: Int) -> List<Leg> {
+  require 0 <= start < min(end, @size()) and @lengths.allows(end - start)
+  require (end <= @size() or @is_cycle()) and @stored() <= max_size - @size()
+  claim covers(result, start, end)
+  claim result.size <= @max_pieces()
+  claim every leg in result {
+    @offers(leg) or (@is_cycle() and @offers(leg.moved(-@size())))
+  }
+
+  size = @size()
+  if end <= size { return route(@layout, start, end) }
+
+  results = size + @layout.stored
+  match @seam {
+    :open | :split => split_route(@layout, start, end)
+    :runs => {
+      (before, after) = (size - start, end - size)
+      left = if before == 1 { start } else { results + before - 2 }
+      right = if after == 1 { 0 } else { results + @lengths.longest - 2 + after - 2 }
+      [Leg { start, end: size, slot: left }, Leg { start: size, end, slot: right }]
+    }
+    :every_range => {
+      shorter = Int(Seam.every_range.results(end - start - 1))
+      [Leg { start, end, slot: results + shorter + end - size - 1 }]
+    }
+  }
+}
+
+// Lists the layout's pieces up to the seam, and then those from its first item on.
+pub fn split_route(layout: Layout, start: Int, end: Int) -> List<Leg> {
+  require 0 <= start < layout.size < end <= start + layout.size
+  require layout.lengths.allows(layout.size - start) and layout.lengths.allows(end - layout.size)
+  require layout.stored <= max_size - layout.size
+  spec row = Row.of_items(layout.size)
+  claim covers(result, start, end)
+  claim 2 <= result.size <= 2 * layout.max_pieces
+  claim every leg in result {
+    contents.offers(layout, row, leg) or contents.offers(layout, row, leg.moved(-layout.size))
+  }
+
+  size = layout.size
+  var legs = route(layout, start, size)
+  for leg in route(layout, 0, end - size) {
+    legs.push(Leg { start: size + leg.start, end: size + leg.end, slot: leg.slot })
+  }
+
+  legs
+}
+
+// Says which range each slot stands for. On its second lap, a route uses the same slots again.
+pub spec fn Scheme.offers(self, leg: Leg) -> Bool {
+  size = @layout.size
+  row = Row.of_items(size)
+  count = @lengths.longest - 2
+  contents.offers(@layout, row, leg) or match @seam {
+    :open | :split => false
+    :runs => contents.is_in_leftward_run(row, size, count, @layout.stored, leg)
+      or contents.is_in_rightward_run(row, 0, count, @layout.stored + count, leg)
+    :every_range => is_across_seam(size, @lengths.longest, size + @layout.stored, leg)
+  }
+}
+
+// Whether the leg is one of the ranges up to the longest that cross the seam, which are kept from
+// this slot on.
+pub spec fn is_across_seam(size: Int, longest: Int, first: Int, leg: Leg) -> Bool {
+  length = leg.end - leg.start
+  leg.start < size < leg.end
+    and length <= longest
+    and leg.slot == first + long_ranges(length - 1, length - 1) + leg.end - size - 1
+}
