@@ -10,7 +10,8 @@ import ./layout { Layout, long_ranges }
 import ./lengths as range_lengths
 import ./operation { Operation }
 import ./planner { Planner, halvings }
-import ./route { Leg, route }
+import ./route { Leg }
+import ./scheme { Scheme }
 import ./store { Store }
 
 pub type Limit =
@@ -24,8 +25,9 @@ pub type Lengths = range_lengths.Lengths
 pub type BadLengths = range_lengths.BadLengths
 
 // What a sequence will cost. It's worked out from the number of items, without combining any.
-pub type Plan { layout: Frozen<Layout>, lengths: Lengths }
-  claim @layout.serves(@lengths) and @lengths.longest <= @layout.size
+pub type Plan { scheme: Scheme, lengths: Lengths }
+  claim @scheme.lengths.shortest <= @lengths.shortest
+    and @lengths.longest <= @scheme.lengths.longest
 
 // With no calls, each range up to the longest has its own result, and over 2^32 items may have more
 // than an Int can count.
@@ -69,7 +71,8 @@ pub fn Plan.new(size: Size, limit: Limit, lengths: Lengths = Lengths.all()) -> P
   claim if succeeds and lengths.shortest > size { result.stored() == 0 }
 
   layout = cheapest_layout(size, limit, lengths) else fail TooManyResults { size }
-  Plan { layout, lengths: lengths.within(size) }
+  in_row = lengths.within(size)
+  Plan { scheme: Scheme { layout, lengths: in_row, seam: :open }, lengths: in_row }
 }
 
 // The search for some lengths skips cuts that the one for all lengths tries. A layout for all of
@@ -112,7 +115,7 @@ pub spec fn has_too_many_results(size: Size, limit: Limit, lengths: Lengths) -> 
 }
 
 // The number of items.
-pub fn Plan.size(self) -> Size { @layout.size }
+pub fn Plan.size(self) -> Size { @scheme.size() }
 
 // A range of fewer items than this is refused.
 pub fn Plan.shortest(self) -> Int { @lengths.shortest }
@@ -121,13 +124,13 @@ pub fn Plan.shortest(self) -> Int { @lengths.shortest }
 pub fn Plan.longest(self) -> Int { @lengths.longest }
 
 // Exactly how many results will be stored, besides the items.
-pub fn Plan.stored(self) -> Int { @layout.stored }
+pub fn Plan.stored(self) -> Int { @scheme.stored() }
 
 // No query makes more combining calls than this.
-pub fn Plan.max_calls(self) -> Int { max(@layout.max_pieces, 1) - 1 }
+pub fn Plan.max_calls(self) -> Int { max(@scheme.max_pieces(), 1) - 1 }
 
 // Exactly how many combining calls it takes to make the stored results.
-pub fn Plan.calls_to_build(self) -> Int { @layout.calls_to_build }
+pub fn Plan.calls_to_build(self) -> Int { @scheme.calls_to_build() }
 
 pub spec fn Plan.keeps_to(self, limit: Limit) -> Bool {
   match limit {
@@ -144,7 +147,7 @@ pub spec fn Plan.allows(self, start: Int, end: Int) -> Bool {
 pub type Ranges<T: Owned + Copy> { pub readonly plan: Plan, store: Store<T> }
   // The plan's count of stored results is exact.
   claim @store.values.size == @plan.size() + @plan.stored()
-  claim @store.item_count == @plan.size() and @store.holds(@plan.layout)
+  claim @store.item_count == @plan.size() and @store.holds(@plan.scheme)
 
 pub data WrongSize { planned: Size, given: Size }
 
@@ -191,7 +194,7 @@ pub fn Plan.build<T: Owned + Copy>(
 fn Ranges.of(take plan: Plan, take items: List<T>, take combine: fn(T, T) -> T) -> Ranges<T> {
   require items.size == plan.size()
 
-  store = Store.new(plan.layout, items, Operation.new(combine))
+  store = Store.new(plan.scheme, items, Operation.new(combine))
   Ranges { plan, store }
 }
 
@@ -290,7 +293,7 @@ fn Ranges.legs(self, start: Int, end: Int) -> List<Leg> fails BadRange {
   if not (0 <= start < end <= size) { fail BadRange { start, end, size } }
   if end - start < @plan.shortest() { fail BadRange { start, end, size, missed: @plan.shortest() } }
   if end - start > @plan.longest() { fail BadRange { start, end, size, missed: @plan.longest() } }
-  route(@plan.layout, start, end)
+  @plan.scheme.route(start, end)
 }
 
 // Whatever the combining function is, the value is what the items in start..end give under some way

@@ -1,4 +1,4 @@
-// Holds the items and the results that a layout calls for, and does all the combining.
+// Holds the items and the results that a scheme calls for, and does all the combining.
 
 part proofs/store
 
@@ -8,6 +8,7 @@ import ./lengths { Length }
 import ./operation { Operation }
 import ./place { Place, Row, Span }
 import ./route { Leg, covers }
+import ./scheme { Scheme, split_route }
 
 // There's no `proved require` here, or in the places and routes. A user's release would have to
 // prove one of those again, for its own type of item, and that has broken it. So what the guards
@@ -16,35 +17,52 @@ pub type Store<T: Owned + Copy> {
   pub readonly values: List<T>,
   pub readonly item_count: Size,
   pub readonly operation: Operation<T>,
+  pub readonly is_cycle: ProofOnly<Bool>,
   spans: ProofOnly<List<Span?>>,  // These say which items each value covers, if it's a range.
 } where item_count <= values.size
   claim @spans.size == @values.size
   claim every slot, known in @spans {
     if known is some(span) {
-      @operation.groups(@values[slot], @values[..@item_count], span.start, span.end)
+      @operation.groups(
+        @values[slot],
+        laps(@values[..@item_count], @is_cycle),
+        span.start,
+        span.end,
+      )
     }
   }
   claim every method { @extends(old self) }
 
-pub fn Store.new(layout: Layout, take items: List<T>, take operation: Operation<T>) -> Store<T> {
-  require items.size == layout.size
-  claim result.values.size == layout.size + layout.stored
-  claim Operation.apply.calls.size == layout.calls_to_build
+pub fn Store.new(scheme: Scheme, take items: List<T>, take operation: Operation<T>) -> Store<T> {
+  require items.size == scheme.size()
+  claim result.values.size == scheme.size() + scheme.stored()
+  claim Operation.apply.calls.size == scheme.calls_to_build()
   claim identical(result.items(), old items) and identical(result.operation, old operation)
-  claim result.holds(layout)
+  claim result.holds(scheme)
 
-  proof operation.groups_items(items)
+  size = scheme.size()
+  proof operation.groups_items(laps(items, scheme.is_cycle()))
   var store = Store {
     values: items,
-    item_count: layout.size,
+    item_count: size,
     operation,
-    spans: proof_only(
-      range_list(0, layout.size).map(start => some(Span { start, end: start + 1 }))
-    ),
+    is_cycle: proof_only(scheme.is_cycle()),
+    spans: proof_only(range_list(0, size).map(start => some(Span { start, end: start + 1 }))),
   }
 
-  store.values.reserve(layout.stored)
-  store.fill(layout, Place.of_items(layout.size))
+  store.values.reserve(scheme.stored())
+  place = Place.of_items(size)
+  store.fill(scheme.layout, place)
+  longest = scheme.lengths.longest
+  match scheme.seam {
+    :open | :split => {}
+    :runs => {
+      store.add_leftward_run(place, size, longest - 2)
+      store.add_rightward_run(place, 0, longest - 2)
+    }
+    :every_range => store.add_across_seam(scheme.layout, longest)
+  }
+
   store
 }
 
@@ -55,7 +73,7 @@ pub fn Store.join(self, legs: [Leg]) -> T {
   require legs.size > 0 and every leg in legs { 0 <= leg.slot < @values.size }
   spec start = legs[0].start
   spec end = legs[legs.size - 1].end
-  spec is_route = covers(legs, start, end) and every leg in legs { @has(leg) }
+  spec is_route = covers(legs, start, end) and every leg in legs { @supplies(leg) }
   claim Operation.apply.calls.size == legs.size - 1
   claim if is_route { @groups(result, start, end) }
   claim if is_route {
@@ -79,6 +97,21 @@ pub fn Store.join(self, legs: [Leg]) -> T {
   }
 
   summary
+}
+
+// Adds each range up to the longest that crosses a cycle's seam, from the piece on each side.
+fn Store.add_across_seam(edit self, layout: Layout, longest: Size) {
+  require longest <= layout.size and layout.size + layout.stored <= @values.size
+  require layout.lengths.shortest == 1 and longest <= layout.lengths.longest
+
+  for length in 2..longest + 1 {
+    for end in layout.size + 1..layout.size + length {
+      spec span = Span { start: end - length, end }
+      spans: ProofOnly<List<Span?>> = proof_only(@spans + [some(span)])
+      @values.push(@join(split_route(layout, end - length, end)))
+      @spans = spans
+    }
+  }
 }
 
 // Whether the slots of a row's units have been filled.
@@ -310,7 +343,15 @@ fn Store.add(edit self, left: Int, right: Int) {
 
 // The value is what the items in start..end give under some way of bracketing them.
 pub spec fn Store.groups(self, value: T, start: Int, end: Int) -> Bool {
-  @operation.groups(value, @items(), start, end)
+  @operation.groups(value, @positions(), start, end)
+}
+
+// The item at each position.
+pub spec fn Store.positions(self) -> [T] { laps(@items(), @is_cycle) }
+
+// In a cycle, the items come round again.
+pub spec fn laps<T: Exact>(items: [T], is_cycle: Bool) -> [T] {
+  if is_cycle { items + items } else { items }
 }
 
 pub spec fn Store.values_of(self, legs: [Leg]) -> [T] {
@@ -319,11 +360,16 @@ pub spec fn Store.values_of(self, legs: [Leg]) -> [T] {
   legs.map(leg => @values[leg.slot])
 }
 
-// Every leg that the layout offers is here.
-pub spec fn Store.holds(self, layout: Layout) -> Bool {
-  every leg: Leg {
-    if contents.offers(layout, Row.of_items(layout.size), leg) { @has(leg) }
+// Every leg that the scheme offers is here.
+pub spec fn Store.holds(self, scheme: Scheme) -> Bool {
+  @is_cycle == scheme.is_cycle() and every leg: Leg {
+    if scheme.offers(leg) { @has(leg) }
   }
+}
+
+// The leg's slot holds its range, or in a cycle, the same range of the lap before.
+pub spec fn Store.supplies(self, leg: Leg) -> Bool {
+  @has(leg) or (@is_cycle and leg.end <= 2 * @item_count and @has(leg.moved(-@item_count)))
 }
 
 pub spec fn Store.has(self, leg: Leg) -> Bool {

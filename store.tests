@@ -1,10 +1,18 @@
 import ./lengths { Lengths }
 import ./route { route }
-import ./samples { Sketch, append, narrowed, numbers, singletons }
+import ./samples { Sketch, append, cycles, narrowed, numbers, singletons }
+
+fn no_cycle(layout: Layout) -> Scheme {
+  Scheme { layout: Frozen.of(layout), lengths: layout.lengths.within(layout.size), seam: :open }
+}
+
+fn filled(scheme: Scheme) -> Store<List<Int>> {
+  Store.new(scheme, singletons(scheme.size()), Operation.new(append))
+}
 
 test "any layout stores what it said it would, and answers every range" (sketch: Sketch) {
   for layout in sketch.layouts() {
-    store = Store.new(layout, singletons(layout.size), Operation.new(append))
+    store = filled(no_cycle(layout))
     expect store.values.size == layout.size + layout.stored
 
     for end in 1..=layout.size {
@@ -25,7 +33,7 @@ test "any layout for some lengths answers every range of those, within its piece
   lengths = Lengths.new(1 + below, 1 + below + above)
   for whole in sketch.layouts() {
     layout = narrowed(whole, lengths)
-    store = Store.new(layout, singletons(layout.size), Operation.new(append))
+    store = filled(no_cycle(layout))
     expect store.values.size == layout.size + layout.stored
 
     for length in lengths.shortest..=lengths.longest {
@@ -33,6 +41,22 @@ test "any layout for some lengths answers every range of those, within its piece
         legs = route(layout, end - length, end)
         expect legs.size <= layout.max_pieces
         expect store.join(legs) == numbers(end - length, end)
+      }
+    }
+  }
+}
+
+test "any cycle stores what it said it would, and answers every range" (
+  sketch: Sketch,
+  above: Spread,
+) {
+  for scheme in cycles(sketch.layouts().last() else panic("there's a layout"), 1 + above) {
+    (store, size) = (filled(scheme), scheme.size())
+    expect store.values.size == size + scheme.stored()
+
+    for start in 0..size {
+      for end in start + 1..=start + scheme.lengths.longest {
+        expect store.join(scheme.route(start, end)) == numbers(start, end).map(at => at % size)
       }
     }
   }

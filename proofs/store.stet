@@ -6,6 +6,7 @@ part of store
 spec fn Store.extends(self, before: Store<T>) -> Bool {
   before.spans.is_prefix_of(@spans)
     and @item_count == before.item_count
+    and @is_cycle == before.is_cycle
     and identical(@items(), before.items())
     and identical(@operation, before.operation)
 }
@@ -105,7 +106,7 @@ proof fn Store.joins(self, left: T, span: Span?, slot: Int) {
   }
 
   if span is some(first) and 0 <= slot < @spans.size and @spans[slot] is some(second) {
-    @operation.groups_join(left, @values[slot], @items(), first.start, first.end, second.end)
+    @operation.groups_join(left, @values[slot], @positions(), first.start, first.end, second.end)
   }
 }
 
