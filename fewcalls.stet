@@ -6,7 +6,7 @@
 
 pub module
 
-import ./layout { Layout, long_ranges }
+import ./layout { long_ranges }
 import ./lengths as range_lengths
 import ./operation { Operation }
 import ./planner { Planner, halvings }
@@ -70,37 +70,36 @@ pub fn Plan.new(size: Size, limit: Limit, lengths: Lengths = Lengths.all()) -> P
 
   claim if succeeds and lengths.shortest > size { result.stored() == 0 }
 
-  layout = cheapest_layout(size, limit, lengths) else fail TooManyResults { size }
-  in_row = lengths.within(size)
-  Plan { scheme: Scheme { layout, lengths: in_row, seam: :open }, lengths: in_row }
+  scheme = cheapest_scheme(size, limit, lengths, is_cycle: false) else fail TooManyResults { size }
+  Plan { scheme, lengths: lengths.within(size) }
 }
 
-// The search for some lengths skips cuts that the one for all lengths tries. A layout for all of
+// The search for some lengths skips cuts that the one for all lengths tries. A scheme for all of
 // them would do too, so comparing the two is what keeps lengths from ever costing more.
-fn cheapest_layout(size: Size, limit: Limit, lengths: Lengths) -> Frozen<Layout>? {
+fn cheapest_scheme(size: Size, limit: Limit, lengths: Lengths, is_cycle: Bool) -> Scheme? {
   if lengths.shortest == 1 and lengths.longest >= size {
-    return find_layout(size, limit, Lengths.all())
+    return find_scheme(size, limit, Lengths.all(), is_cycle)
   }
 
-  narrow = try find_layout(size, limit, lengths)
+  narrow = try find_scheme(size, limit, lengths, is_cycle)
   if cost(narrow, limit) == 0 { return narrow }
-  whole = find_layout(size, limit, Lengths.all()) else return narrow
+  whole = find_scheme(size, limit, Lengths.all(), is_cycle) else return narrow
   if cost(whole, limit) < cost(narrow, limit) { whole } else { narrow }
 }
 
 // What's kept low under each kind of limit.
-fn cost(layout: Layout, limit: Limit) -> Int {
+fn cost(scheme: Scheme, limit: Limit) -> Int {
   match limit {
-    :calls(_) => layout.stored
-    :stored(_) => max(layout.max_pieces, 1) - 1
+    :calls(_) => scheme.stored()
+    :stored(_) => max(scheme.max_pieces(), 1) - 1
   }
 }
 
-fn find_layout(size: Size, limit: Limit, lengths: Lengths) -> Frozen<Layout>? {
+fn find_scheme(size: Size, limit: Limit, lengths: Lengths, is_cycle: Bool) -> Scheme? {
   var planner = Planner.new()
   match limit {
-    :calls(calls) => planner.smallest(size, lengths, min(calls + 1, size))
-    :stored(stored) => planner.fewest_pieces(size, lengths, stored)
+    :calls(calls) => planner.smallest_scheme(size, lengths, is_cycle, min(calls + 1, size))
+    :stored(stored) => planner.fewest_pieces(size, lengths, is_cycle, stored)
   }
 }
 

@@ -11,6 +11,7 @@ import ./layout {
   run_results,
 }
 import ./lengths { Lengths }
+import ./scheme { Scheme }
 
 // Remembers the best layout for each size, lengths and limit on pieces, since the levels share most
 // of them.
@@ -45,24 +46,55 @@ pub fn Planner.smallest(
   @smallest_within(size, lengths, max_pieces, max_height)
 }
 
-// Finds the lowest limit on pieces whose layout fits, by bisection. A bare layout always does.
+// The same, with a seam. A cycle either stores the seam's runs, or gives each side of the seam half
+// of the pieces.
+pub fn Planner.smallest_scheme(
+  edit self,
+  size: Size,
+  lengths: Lengths,
+  is_cycle: Bool,
+  max_pieces: Size,
+) -> Scheme? {
+  claim if result is some(scheme) { is_scheme_for(scheme, size, lengths, is_cycle, max_pieces) }
+  claim terminates
+
+  in_row = lengths.within(size)
+  if not is_cycle {
+    return Scheme { layout: try @smallest(size, lengths, max_pieces), lengths: in_row, seam: :open }
+  }
+
+  if lengths.most_units(size) <= max_pieces { return Scheme.bare(size, lengths, is_cycle) }
+  if max_pieces == 0 { return none }
+  if max_pieces == 1 { return Scheme.every_range(size, in_row) }
+
+  runs = Scheme { layout: try @smallest(size, lengths, max_pieces), lengths: in_row, seam: :runs }
+  layout = @smallest(size, lengths.and_shorter(), max_pieces / 2) else return runs
+  if layout.stored < runs.stored() {
+    Scheme { layout, lengths: in_row, seam: :split }
+  } else {
+    runs
+  }
+}
+
+// Finds the lowest limit on pieces whose scheme fits, by bisection. A bare scheme always does.
 pub fn Planner.fewest_pieces(
   edit self,
   size: Size,
   lengths: Lengths,
+  is_cycle: Bool,
   max_stored: Size,
-) -> Frozen<Layout> {
-  claim answers(result, size, lengths, size) and result.stored <= max_stored
-  claim result.calls_to_build <= result.stored + size
-  claim if bare_pieces(size, lengths) == 0 { result.stored == 0 }
+) -> Scheme {
+  claim is_scheme_for(result, size, lengths, is_cycle, size) and result.stored() <= max_stored
+  claim if bare_pieces(size, lengths) == 0 { result.stored() == 0 }
   claim terminates
 
-  var best = Frozen.of(Layout.bare(size, lengths))
-  var too_few = 0, enough: Int = best.max_pieces
+  var best = Scheme.bare(size, lengths, is_cycle)
+  var too_few = 0, enough: Int = best.max_pieces()
   while too_few + 1 < enough {
     middle = (too_few + enough) / 2
-    if @smallest(size, lengths, middle) is some(layout) and layout.stored <= max_stored {
-      (best, enough) = (layout, middle)
+    if @smallest_scheme(size, lengths, is_cycle, middle) is some(scheme)
+        and scheme.stored() <= max_stored {
+      (best, enough) = (scheme, middle)
     } else {
       too_few = middle
     }
@@ -360,6 +392,21 @@ spec fn answers(layout: Layout, size: Size, lengths: Lengths, max_pieces: Int) -
   layout.size == size
     and serves(layout, lengths)
     and layout.max_pieces <= min(max_pieces, bare_pieces(size, lengths))
+}
+
+// The same for a scheme, which also takes at most a call for each result and each item to build.
+spec fn is_scheme_for(
+  scheme: Scheme,
+  size: Size,
+  lengths: Lengths,
+  is_cycle: Bool,
+  max_pieces: Int,
+) -> Bool {
+  scheme.size() == size
+    and scheme.lengths == lengths.within(size)
+    and scheme.is_cycle() == is_cycle
+    and scheme.max_pieces() <= min(max_pieces, bare_pieces(size, lengths))
+    and scheme.calls_to_build() <= scheme.stored() + size
 }
 
 spec fn is_impossible(size: Size, lengths: Lengths, max_pieces: Int) -> Bool {

@@ -83,3 +83,31 @@ test "ranges of one length take two pieces, and under two results for each unit"
 test "a row that's too short for any range needs no pieces" {
   expect smallest(10, 0, Lengths.new(shortest: 11)).stored == 0
 }
+
+fn smallest_cycle(size: Size, max_pieces: Size, lengths: Lengths = Lengths.all()) -> Scheme {
+  var planner = Planner.new()
+  planner.smallest_scheme(size, lengths, is_cycle: true, max_pieces: max_pieces)
+    else panic("there's a scheme for {size} and {max_pieces}")
+}
+
+test "a cycle stores runs when pieces are few, and is split when they're many" {
+  seams = [1, 2, 5, 100, 1000].map(max_pieces => smallest_cycle(1000, max_pieces).seam)
+  expect seams == [:every_range, :runs, :runs, :split, :split]
+}
+
+test "for any lengths, a cycle keeps to its limit, and more pieces never store more" {
+  size = each(1, 2, 3, 7, 12, 25, 60)
+  for longest in 1..=size + 1 {
+    for shortest in [1, (longest + 1) / 2, longest] {
+      var before = Int.max_value()
+      for max_pieces in 1..=longest {
+        scheme = smallest_cycle(size, max_pieces, Lengths.new(shortest, longest))
+        expect scheme.size() == size and scheme.max_pieces() <= max_pieces
+        expect scheme.stored() <= before
+        before = scheme.stored()
+      }
+
+      expect before == 0
+    }
+  }
+}

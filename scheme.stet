@@ -28,6 +28,15 @@ pub data Scheme { layout: Frozen<Layout>, lengths: Lengths, seam: Seam }
     },
     layout.calls_to_build + seam.results(lengths.longest) <= Int.max_value()
 
+// Stores nothing, so each item is a piece.
+pub fn Scheme.bare(size: Size, lengths: Lengths, is_cycle: Bool) -> Scheme {
+  Scheme {
+    layout: Frozen.of(Layout.bare(size, if is_cycle { lengths.and_shorter() } else { lengths })),
+    lengths: lengths.within(size),
+    seam: if is_cycle { :split } else { :open },
+  }
+}
+
 // A cycle whose every range is one piece. Returns none if that's more results than an Int can
 // count.
 pub fn Scheme.every_range(size: Size, lengths: Lengths) -> Scheme? {
