@@ -6,13 +6,12 @@
 
 pub module
 
-import ./layout { long_ranges }
 import ./lengths as range_lengths
 import ./operation { Operation }
 import ./planner { Planner, halvings }
 import ./route { Leg }
-import ./scheme { Scheme }
-import ./store { Store }
+import ./scheme { Scheme, all_long_ranges }
+import ./store { Store, laps }
 
 pub type Limit =
   // No query combines more often than this. The plan is the smallest that's found.
@@ -39,24 +38,33 @@ TooManyResults is Shown {
   }
 }
 
-// Plans for ranges of these lengths, and no others.
-pub fn Plan.new(size: Size, limit: Limit, lengths: Lengths = Lengths.all()) -> Plan
-    fails TooManyResults {
+// Plans for ranges of these lengths, and no others. In a cycle, a range may run past the last item
+// and on from the first.
+pub fn Plan.new(
+  size: Size,
+  limit: Limit,
+  lengths: Lengths = Lengths.all(),
+  is_cycle: Bool = false,
+) -> Plan fails TooManyResults {
   claim Operation.apply never called
   claim terminates
-  claim fails == has_too_many_results(size, limit, lengths)
+  claim fails == cannot_plan(size, limit, lengths, is_cycle)
   claim if succeeds { result.size() == size and result.keeps_to(limit) }
+  claim if succeeds { result.is_cycle() == is_cycle }
   claim if succeeds {
     result.shortest() == lengths.shortest and result.longest() == min(lengths.longest, size)
   }
 
-  // With a call to spare, it stores no more than log2(size) results for each item.
+  // With a call to spare, it stores no more than log2(size) results for each item, and a cycle's
+  // seam adds two at most.
   claim if succeeds and limit is :calls(calls) and calls >= 1 {
-    result.stored() <= size * halvings(size)
+    result.stored() <= size * halvings(size) + if is_cycle { 2 * size } else { 0 }
   }
 
   // With none, it stores no more than a result for each range of two items up to the longest.
-  claim if succeeds and limit == :calls(0) { result.stored() <= long_ranges(size, lengths.longest) }
+  claim if succeeds and limit == :calls(0) {
+    result.stored() <= all_long_ranges(size, lengths.longest, is_cycle)
+  }
 
   // Building takes a call for each result, and at most one more for each item.
   claim if succeeds { result.calls_to_build() <= result.stored() + size }
@@ -70,7 +78,7 @@ pub fn Plan.new(size: Size, limit: Limit, lengths: Lengths = Lengths.all()) -> P
 
   claim if succeeds and lengths.shortest > size { result.stored() == 0 }
 
-  scheme = cheapest_scheme(size, limit, lengths, is_cycle: false) else fail TooManyResults { size }
+  scheme = cheapest_scheme(size, limit, lengths, is_cycle) else fail TooManyResults { size }
   Plan { scheme, lengths: lengths.within(size) }
 }
 
@@ -105,16 +113,24 @@ fn find_scheme(size: Size, limit: Limit, lengths: Lengths, is_cycle: Bool) -> Sc
 
 // No calls are allowed, and there's a range to ask about, but the ranges of two items up to the
 // longest are more than an Int can count.
+pub spec fn cannot_plan(size: Size, limit: Limit, lengths: Lengths, is_cycle: Bool) -> Bool {
+  limit == :calls(0)
+    and lengths.shortest <= min(lengths.longest, size)
+    and all_long_ranges(size, lengths.longest, is_cycle) > Int.max_value()
+}
+
+// The same, with no cycle.
 pub spec fn has_too_many_results(size: Size, limit: Limit, lengths: Lengths) -> Bool {
   claim if lengths == Lengths.all() { result == (limit == :calls(0) and size > 1 << 32) }
 
-  limit == :calls(0)
-    and lengths.shortest <= min(lengths.longest, size)
-    and long_ranges(size, lengths.longest) > Int.max_value()
+  cannot_plan(size, limit, lengths, is_cycle: false)
 }
 
 // The number of items.
 pub fn Plan.size(self) -> Size { @scheme.size() }
+
+// Whether a range may run past the last item and on from the first.
+pub fn Plan.is_cycle(self) -> Bool { @scheme.is_cycle() }
 
 // A range of fewer items than this is refused.
 pub fn Plan.shortest(self) -> Int { @lengths.shortest }
@@ -138,9 +154,12 @@ pub spec fn Plan.keeps_to(self, limit: Limit) -> Bool {
   }
 }
 
-// The range is inside the items, and its length is one that was planned for.
+// The range is inside the items, or starts inside a cycle, and its length is one that was planned
+// for.
 pub spec fn Plan.allows(self, start: Int, end: Int) -> Bool {
-  0 <= start < end <= @size() and @shortest() <= end - start <= @longest()
+  0 <= start < end
+    and (if @is_cycle() { start < @size() } else { end <= @size() })
+    and @shortest() <= end - start <= @longest()
 }
 
 pub type Ranges<T: Owned + Copy> { pub readonly plan: Plan, store: Store<T> }
@@ -160,17 +179,18 @@ pub fn Ranges.new(
   take combine: fn(T, T) -> T,
   limit: Limit,
   lengths: Lengths = Lengths.all(),
+  is_cycle: Bool = false,
 ) -> Ranges<T> fails TooManyResults {
-  claim fails == has_too_many_results(old items.size, limit, lengths)
+  claim fails == cannot_plan(old items.size, limit, lengths, is_cycle)
   claim if succeeds { result.plan.keeps_to(limit) }
   claim if succeeds {
-    identical(result.plan, Plan.new(old items.size, limit, lengths))
+    identical(result.plan, Plan.new(old items.size, limit, lengths, is_cycle))
   }
 
   claim if succeeds { result.is_of(old items, Operation.new(old combine)) }
   claim Operation.apply.calls.size == if succeeds { result.plan.calls_to_build() } else { 0 }
 
-  Ranges.of(Plan.new(items.size, limit, lengths), items, combine)
+  Ranges.of(Plan.new(items.size, limit, lengths, is_cycle), items, combine)
 }
 
 // Makes the stored results. A plan can be used for any number of sequences of its size.
@@ -229,7 +249,7 @@ BadRange is Shown {
 }
 
 // Returns what combining the items in start..end from left to right would. The range includes start
-// but not end.
+// but not end. In a cycle of n items, position n is the first item again.
 pub fn Ranges.summary(self, start: Int, end: Int) -> T fails BadRange {
   claim fails == not @plan.allows(start, end)
   claim Operation.apply.calls.size <= @plan.max_calls()
@@ -244,7 +264,7 @@ pub fn Ranges.summary(self, start: Int, end: Int) -> T fails BadRange {
 
   // allow(slow-guard): importers would have to prove a `proved require` again, as store.stet says.
   summary = @store.join(@legs(start, end))
-  proof @store.operation.groups_fold(summary, @items(), start, end)
+  proof @store.operation.groups_fold(summary, @store.positions(), start, end)
   summary
 }
 
@@ -276,7 +296,12 @@ pub fn Ranges.pieces(self, start: Int, end: Int) -> List<Piece<T>> fails BadRang
 
   var pieces = List<Piece<T>>()
   for leg in @legs(start, end) {
-    proof @store.operation.groups_fold(@store.values[leg.slot], @items(), leg.start, leg.end)
+    proof @store.operation.groups_fold(
+      @store.values[leg.slot],
+      @store.positions(),
+      leg.start,
+      leg.end,
+    )
     pieces.push(Piece { start: leg.start, end: leg.end, summary: @store.values[leg.slot] })
   }
 
@@ -289,7 +314,8 @@ fn Ranges.legs(self, start: Int, end: Int) -> List<Leg> fails BadRange {
   }
 
   size = @plan.size()
-  if not (0 <= start < end <= size) { fail BadRange { start, end, size } }
+  is_inside = end <= size or (@plan.is_cycle() and start < size)
+  if not (0 <= start < end and is_inside) { fail BadRange { start, end, size } }
   if end - start < @plan.shortest() { fail BadRange { start, end, size, missed: @plan.shortest() } }
   if end - start > @plan.longest() { fail BadRange { start, end, size, missed: @plan.longest() } }
   @plan.scheme.route(start, end)
@@ -299,10 +325,9 @@ fn Ranges.legs(self, start: Int, end: Int) -> List<Leg> fails BadRange {
 // of bracketing them. If it's associative, that's what combining them from left to right gives.
 pub spec fn Ranges.summarizes(self, value: T, start: Int, end: Int) -> Bool {
   operation = @store.operation
-  operation.groups(value, @items(), start, end)
-    and if operation.is_associative() {
-      identical(operation.fold(@items(), start, end), some(value))
-    }
+  items = laps(@items(), @plan.is_cycle())
+  operation.groups(value, items, start, end)
+    and if operation.is_associative() { identical(operation.fold(items, start, end), some(value)) }
 }
 
 // The value is what combining the pieces from left to right gives.

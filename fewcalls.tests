@@ -201,8 +201,10 @@ test "for a long sequence too, a limit on stored results gets the fewest calls t
 
 fn then(left: Text, right: Text) -> Text { left + right }
 
+const ten_letters: List<Text> = ["a", "b", "c", "d", "e", "f", "g", "h", "i", "j"]
+
 fn letters(limit: Limit, lengths: Lengths) -> Ranges<Text> {
-  Ranges<Text>.new(["a", "b", "c", "d", "e", "f", "g", "h", "i", "j"], then, limit, lengths)
+  Ranges<Text>.new(ten_letters, then, limit, lengths)
 }
 
 // The message that a range is refused with, which is the same for its summary and its pieces.
@@ -372,4 +374,66 @@ test "the costs compare in the same ways for a long sequence" (
   more: Extra,
 ) {
   check_costs(200 + more, Lengths.new(1 + below / 10, 1 + below / 10 + above), 5)
+}
+
+test "a cycle answers ranges that wrap, and those that don't" {
+  ranges = each(
+    Ranges<Text>.new(ten_letters, then, :calls(20), is_cycle: true),
+    Plan.new(10, :calls(20), is_cycle: true).build<Text>(ten_letters, then),
+  )
+  expect (ranges.summary(8, 13), ranges.summary(9, 11)) == ("ijabc", "ja")
+  expect (ranges.summary(3, 13), ranges.summary(0, 10)) == ("defghijabc", "abcdefghij")
+  expect ranges.summary(2, 5) == "cde"
+  expect (ranges.plan.is_cycle(), ranges.plan.size(), ranges.plan.longest()) == (true, 10, 10)
+  expect ranges.items() == ten_letters
+}
+
+test "a cycle's pieces are numbered as the range is" {
+  ranges = Ranges<Text>.new(ten_letters, then, :stored(0), is_cycle: true)
+  expect ranges.pieces(8, 12).map(piece => "{piece.start}..{piece.end} {piece.summary}")
+    == ["8..9 i", "9..10 j", "10..11 a", "11..12 b"]
+}
+
+test "a cycle refuses a range that goes round more than once, or doesn't start inside it" {
+  ranges = Ranges<Text>.new(ten_letters, then, :calls(20), is_cycle: true)
+  expect refusal(ranges, 3, 14) == "the range 3..14 is too long: the plan's longest is 10"
+  expect refusal(ranges, 10, 12) == "the range 10..12 isn't inside 0..10"
+  expect refusal(ranges, -1, 2) == "the range -1..2 isn't inside 0..10"
+  expect refusal(ranges, 8, 3) == "the range 8..3 has no items"
+  expect refusal(ranges, 12, 12) == "the range 12..12 has no items"
+  expect refusal(ranges, 10, 40) == "the range 10..40 isn't inside 0..10"
+  expect refusal(ranges, 9, Int.max_value()).contains("too long")
+  expect refusal(ranges, Int.min_value(), Int.max_value()).contains("isn't inside")
+}
+
+test "a cycle's lengths apply to the ranges that wrap" {
+  lengths = Lengths.new(shortest: 3, longest: 4)
+  ranges = Ranges<Text>.new(ten_letters, then, :calls(20), lengths, is_cycle: true)
+  expect (ranges.summary(9, 12), ranges.summary(8, 12)) == ("jab", "ijab")
+  expect refusal(ranges, 9, 11) == "the range 9..11 is too short: the plan's shortest is 3"
+  expect refusal(ranges, 8, 13) == "the range 8..13 is too long: the plan's longest is 4"
+  expect ranges.summary(9, 11) fails BadRange { size: 10, .. }
+  expect ranges.summary(8, 13) fails BadRange { size: 10, .. }
+}
+
+test "with no cycle, a range that ends beyond the items is refused" {
+  ranges = letters(:calls(20), Lengths.new(shortest: 3, longest: 4))
+  expect not ranges.plan.is_cycle()
+  expect refusal(ranges, 8, 12) == "the range 8..12 isn't inside 0..10"
+}
+
+test "a day's minutes add up across midnight" {
+  minutes = Ranges.new(numbers(0, 1440), add, :stored(0), is_cycle: true)
+  expect (minutes.summary(1320, 1800), minutes.summary(700, 2140)) == (230_160, 1_036_080)
+}
+
+test "a cycle may have one item, or none" {
+  limit: Limit = each(:calls(20), :calls(0), :stored(0), :stored(5))
+  one = Ranges<Text>.new(["a"], then, limit, is_cycle: true)
+  expect one.summary(0, 1) == "a"
+  expect refusal(one, 0, 2) == "the range 0..2 is too long: the plan's longest is 1"
+
+  empty = Plan.new(0, limit, is_cycle: true).build(numbers(0, 0), never_called)
+  expect (empty.plan.is_cycle(), empty.plan.stored()) == (true, 0)
+  expect refusal(empty, 0, 1) == "the range 0..1 isn't inside 0..0"
 }

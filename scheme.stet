@@ -145,3 +145,9 @@ pub spec fn is_across_seam(size: Int, longest: Int, first: Int, leg: Leg) -> Boo
     and length <= longest
     and leg.slot == first + long_ranges(length - 1, length - 1) + leg.end - size - 1
 }
+
+// How many ranges have from two items up to the longest. A cycle has one of each length at each
+// start.
+pub spec fn all_long_ranges(size: Int, longest: Int, is_cycle: Bool) -> Int {
+  if is_cycle { size * max(min(longest, size) - 1, 0) } else { long_ranges(size, longest) }
+}
