@@ -7,23 +7,35 @@ fn append_counted(left: Counted, right: Counted) -> Counted {
   Counted { items: left.items + right.items, calls: left.calls + right.calls + 1 }
 }
 
-fn counted(size: Size, limit: Limit, lengths: Lengths = Lengths.all()) -> Ranges<Counted> {
+fn counted(
+  size: Size,
+  limit: Limit,
+  lengths: Lengths = Lengths.all(),
+  is_cycle: Bool = false,
+) -> Ranges<Counted> {
   Ranges.new(
     singletons(size).map(items => Counted { items, calls: 0 }),
     append_counted,
     limit,
     lengths,
+    is_cycle,
   )
+}
+
+// The items at the positions start..end, where this many are followed by the first again.
+fn items_at(start: Int, end: Int, size: Size) -> List<Int> {
+  numbers(start, end).map(position => position % size)
 }
 
 // Checks a range's summary and its pieces, and returns the calls that its query made.
 fn check_range(ranges: Ranges<Counted>, start: Int, end: Int) -> Int {
+  size = ranges.plan.size()
   summary = ranges.summary(start, end)
-  expect summary.items == numbers(start, end)
+  expect summary.items == items_at(start, end, size)
 
   pieces = ranges.pieces(start, end)
-  expect pieces.all(piece => piece.summary.items == numbers(piece.start, piece.end))
-  expect pieces.flat_map(piece => numbers(piece.start, piece.end)) == summary.items
+  expect pieces.all(piece => piece.summary.items == items_at(piece.start, piece.end, size))
+  expect pieces.flat_map(piece => numbers(piece.start, piece.end)) == numbers(start, end)
 
   calls = summary.calls - pieces.sum(piece => piece.summary.calls)
   expect calls == pieces.size - 1
@@ -153,11 +165,17 @@ fn add_by_name(left: Int, right: Int) -> Int { add(left, right) }
 
 // Returns the calls that a build and one query should make. The claim counts those that they do
 // make, even one whose result is thrown away.
-fn build_and_query(size: ShortSize, limit: Limit, start: Int, end: Int) -> Int {
+fn build_and_query(
+  size: ShortSize,
+  limit: Limit,
+  start: Int,
+  end: Int,
+  is_cycle: Bool = false,
+) -> Int {
   tested claim if succeeds { add.calls.size == result }
 
-  sums = Ranges.new(numbers(0, size), add_by_name, limit)
-  expect sums.summary(start, end) == numbers(start, end).sum()
+  sums = Ranges.new(numbers(0, size), add_by_name, limit, is_cycle: is_cycle)
+  expect sums.summary(start, end) == items_at(start, end, size).sum()
   sums.plan.calls_to_build() + sums.pieces(start, end).size - 1
 }
 
@@ -245,8 +263,8 @@ test "a range of the wrong length gives the number of items, and the length that
   expect BadRange { start: 8, end: 12, size: 10 }.missed_length() is none
 }
 
-fn check_lengths(size: Size, limit: Limit, shortest: Int, longest: Int) {
-  ranges = counted(size, limit, Lengths.new(shortest, longest))
+fn check_lengths(size: Size, limit: Limit, shortest: Int, longest: Int, is_cycle: Bool = false) {
+  ranges = counted(size, limit, Lengths.new(shortest, longest), is_cycle)
   plan = ranges.plan
   expect ranges.store.values.size == size + plan.stored()
   expect (plan.shortest(), plan.longest()) == (shortest, min(longest, size))
@@ -256,9 +274,9 @@ fn check_lengths(size: Size, limit: Limit, shortest: Int, longest: Int) {
     :stored(stored) => expect plan.stored() <= stored
   }
 
-  for end in 1..=size {
-    for start in 0..end {
-      if shortest <= end - start <= longest {
+  for start in 0..size {
+    for end in start + 1..=if is_cycle { start + size + 1 } else { size } {
+      if shortest <= end - start <= min(longest, size) {
         expect check_range(ranges, start, end) <= plan.max_calls()
       } else {
         expect refusal(ranges, start, end)
@@ -342,14 +360,14 @@ test "no items with a longest plan and build" {
 
 // Checks how the plans for some lengths compare under each of these limits on calls, and under the
 // limits on storage that they just fit in and just don't.
-fn check_costs(size: Size, lengths: Lengths, limits: Size) {
-  plans = List.filled_by(limits, calls => Plan.new(size, :calls(calls), lengths))
+fn check_costs(size: Size, lengths: Lengths, limits: Size, is_cycle: Bool = false) {
+  plans = List.filled_by(limits, calls => Plan.new(size, :calls(calls), lengths, is_cycle))
   expect plans.map(plan => plan.stored()).reversed().is_sorted()
   for calls, plan in plans {
-    expect plan.stored() <= Plan.new(size, :calls(calls)).stored()
+    expect plan.stored() <= Plan.new(size, :calls(calls), is_cycle: is_cycle).stored()
     for stored in max(plan.stored() - 1, 0)..=plan.stored() {
-      ceiling = Plan.new(size, :stored(stored), lengths).max_calls()
-      expect ceiling <= Plan.new(size, :stored(stored)).max_calls()
+      ceiling = Plan.new(size, :stored(stored), lengths, is_cycle).max_calls()
+      expect ceiling <= Plan.new(size, :stored(stored), is_cycle: is_cycle).max_calls()
       if plans.filter(it => it.stored() <= stored).map(it => it.max_calls()).min() is some(fewest) {
         expect ceiling == fewest
       }
@@ -436,4 +454,76 @@ test "a cycle may have one item, or none" {
   empty = Plan.new(0, limit, is_cycle: true).build(numbers(0, 0), never_called)
   expect (empty.plan.is_cycle(), empty.plan.stored()) == (true, 0)
   expect refusal(empty, 0, 1) == "the range 0..1 isn't inside 0..0"
+}
+
+test "a short cycle answers just the lengths that were planned for, wherever they start" {
+  size = each(1, 2, 3, 5, 11)
+  limit: Limit = each(:calls(0), :calls(1), :calls(2), :calls(7), :stored(0), :stored(12))
+  for longest in 1..=size + 2 {
+    for shortest in 1..=longest {
+      check_lengths(size, limit, shortest, longest, is_cycle: true)
+    }
+  }
+}
+
+test "a cycle is answered where levels are nested" {
+  (shortest, longest) = each((1, 61), (7, 30), (61, 61))
+  limit: Limit = each(:calls(0), :calls(1), :calls(3), :calls(14), :calls(25), :stored(30))
+  check_lengths(61, limit, shortest, longest, is_cycle: true)
+}
+
+test "a function that isn't associative gets a wrapping range's pieces and items in order" {
+  names = numbers(0, 30).map(number => "{number}")
+  ranges = Ranges.new(names, bracket, :calls(each(0, 1, 3, 17, 29)), is_cycle: true)
+  for start in 1..30 {
+    for end in 31..=start + 30 {
+      pieces = ranges.pieces(start, end)
+      var expected = copy pieces[0].summary
+      for piece in pieces[1..] { expected = bracket(expected, piece.summary) }
+      expect ranges.summary(start, end) == expected
+      expect expected.replace("(", "").replace(")", "")
+        == (names[start..] + names[..end - 30]).join(" ")
+    }
+  }
+}
+
+test "in a cycle too, the function is called just as often as the plan and the pieces say" {
+  size = each(1, 2, 7, 24)
+  limit: Limit = each(:calls(0), :calls(1), :calls(2), :calls(15), :stored(0), :stored(9))
+  for start in 0..size {
+    for end in size..=start + size { _ = build_and_query(size, limit, start, end, is_cycle: true) }
+  }
+}
+
+test "a cycle's costs compare in the same ways" {
+  size = each(3, 11, 17, 40)
+  for longest in 1..=size {
+    for shortest in Set.of([1, (longest + 1) / 2, longest]) {
+      check_costs(size, Lengths.new(shortest, longest), min(longest + 1, 20), is_cycle: true)
+    }
+  }
+}
+
+test "a long cycle's costs compare in the same ways" (below: Extra, above: Extra, more: Extra) {
+  check_costs(200 + more, Lengths.new(1 + below / 10, 1 + below / 10 + above), 5, is_cycle: true)
+}
+
+test "a cycle with a call to spare stores no more than log2(size) results for each item" {
+  for size in numbers(1, 300) + [1023, 1024, 1440, 65_535, 65_536, 1_000_000] {
+    expect F64(Plan.new(size, :calls(1), is_cycle: true).stored()) <= F64(size) * F64(size).log2()
+  }
+}
+
+test "with no calls, a cycle stores each range once, as far as an Int can count" {
+  expect Plan.new(10, :calls(0), is_cycle: true).stored() == 90
+  expect Plan.new(10, :calls(0), Lengths.new(longest: 3), is_cycle: true).stored() == 20
+  expect Plan.new(3_037_000_500, :calls(0), is_cycle: true).stored()
+    == 3_037_000_500 * 3_037_000_499
+  expect Plan.new(3_037_000_501, :calls(0), is_cycle: true) fails TooManyResults { .. }
+  expect Plan.new(1 << 56, :calls(1), is_cycle: true).max_calls() == 1
+}
+
+test "storage for a cycle of a million items falls quickly as calls are added" {
+  (calls, most) = each((1, 19_050_000), (3, 5_250_000), (8, 3_150_000), (30, 525_000), (1000, 5000))
+  expect Plan.new(1_000_000, :calls(calls), is_cycle: true).stored() <= most
 }

@@ -10,13 +10,28 @@ const queries = 100_000
 data Span { start: Int, end: Int, calls: Int }
 
 fn join(left: Span, right: Span) -> Span {
-  if left.end != right.start { panic("the spans aren't next to each other") }
-  Span { start: left.start, end: right.end, calls: left.calls + right.calls + 1 }
+  if left.end % size != right.start { panic("the spans aren't next to each other") }
+  end = left.end + right.end - right.start
+  Span { start: left.start, end, calls: left.calls + right.calls + 1 }
 }
 
-fn check(limit: Limit, lengths: Lengths = Lengths.all()) {
+fn inside(plan: Plan, edit rng: random.Rng) -> (Int, Int) {
+  start = rng.below(size - plan.shortest() + 1)
+  choices = min(size - start, plan.longest()) - plan.shortest() + 1
+  (start, start + plan.shortest() + rng.below(min(choices, 1 << rng.below(24))))
+}
+
+// About half of these wrap.
+fn round_seam(plan: Plan, edit rng: random.Rng) -> (Int, Int) {
+  choices = plan.longest() - plan.shortest() + 1
+  length = plan.shortest() + rng.below(min(choices, 1 << rng.below(24)))
+  start = size - 1 - rng.below(min(2 * length, size))
+  (start, start + length)
+}
+
+fn check(limit: Limit, lengths: Lengths = Lengths.all(), is_cycle: Bool = false) {
   began = Clock.monotonic()
-  plan = Plan.new(size, limit, lengths)
+  plan = Plan.new(size, limit, lengths, is_cycle)
   is_within_limit = match limit {
     :calls(calls) => plan.max_calls() <= calls
     :stored(stored) => plan.stored() <= stored
@@ -30,9 +45,7 @@ fn check(limit: Limit, lengths: Lengths = Lengths.all()) {
 
   var rng = random.new(1)
   for _ in 0..queries {
-    start = rng.below(size - plan.shortest() + 1)
-    choices = min(size - start, plan.longest()) - plan.shortest() + 1
-    end = start + plan.shortest() + rng.below(min(choices, 1 << rng.below(24)))
+    (start, end) = if is_cycle { round_seam(plan, edit rng) } else { inside(plan, edit rng) }
     summary = ranges.summary(start, end)
     if (summary.start, summary.end) != (start, end) { panic("a summary is wrong") }
 
@@ -41,7 +54,7 @@ fn check(limit: Limit, lengths: Lengths = Lengths.all()) {
   }
 
   checked = Clock.monotonic()
-  Console.print("{limit}, lengths {plan.shortest()} to {plan.longest()}:")
+  Console.print("{limit}, lengths {plan.shortest()} to {plan.longest()}, cycle {is_cycle}:")
   Console.print("  {plan.max_calls()} calls, {plan.stored()} stored")
   Console.print("  plan {planned - began}, build {built - planned}, queries {checked - built}")
 }
@@ -72,4 +85,10 @@ fn main() {
 
   check(:calls(0), Lengths.new(shortest: 5, longest: 12))
   check_rolling_day()
+
+  for calls in [1, 2, 3, 4, 8, 30, 1000] { check(:calls(calls), is_cycle: true) }
+  for stored in [10_000, 5 * size] { check(:stored(stored), is_cycle: true) }
+  check(:calls(0), Lengths.new(shortest: 5, longest: 12), is_cycle: true)
+  check(:calls(1), Lengths.new(shortest: 1440, longest: 1440), is_cycle: true)
+  check(:stored(50_000), Lengths.new(shortest: 1000), is_cycle: true)
 }
