@@ -9,7 +9,7 @@ pub module
 import ./lengths as range_lengths
 import ./operation { Operation }
 import ./planner { Planner, halvings }
-import ./route { Leg }
+import ./route { Leg, route }
 import ./scheme { Scheme, all_long_ranges }
 import ./store { Store, laps }
 
@@ -313,12 +313,25 @@ fn Ranges.legs(self, start: Int, end: Int) -> List<Leg> fails BadRange {
     result.size > 0 and every leg in result { 0 <= leg.slot < @store.values.size }
   }
 
-  size = @plan.size()
-  is_inside = end <= size or (@plan.is_cycle() and start < size)
-  if not (0 <= start < end and is_inside) { fail BadRange { start, end, size } }
-  if end - start < @plan.shortest() { fail BadRange { start, end, size, missed: @plan.shortest() } }
-  if end - start > @plan.longest() { fail BadRange { start, end, size, missed: @plan.longest() } }
-  @plan.scheme.route(start, end)
+  if not (0 <= start < end <= @plan.size()) { return @plan.wrapping_legs(start, end) }
+  @plan.check_length(start, end)
+  route(@plan.scheme.layout, start, end)
+}
+
+// A range that isn't inside the items has to start inside a cycle.
+fn Plan.wrapping_legs(self, start: Int, end: Int) -> List<Leg> fails BadRange {
+  size = @size()
+  if not (@is_cycle() and 0 <= start < size < end) { fail BadRange { start, end, size } }
+  @check_length(start, end)
+  @scheme.route_across(start, end)
+}
+
+fn Plan.check_length(self, start: Int, end: Int) fails BadRange {
+  require 0 <= start < end
+
+  size = @size()
+  if end - start < @shortest() { fail BadRange { start, end, size, missed: @shortest() } }
+  if end - start > @longest() { fail BadRange { start, end, size, missed: @longest() } }
 }
 
 // Whatever the combining function is, the value is what the items in start..end give under some way

@@ -2,6 +2,7 @@
 
 import ./layout { Layout, Level, height_above }
 import ./lengths { Lengths }
+import ./route { Leg, route }
 import ./scheme { Scheme }
 
 pub fn bare(size: Size, lengths: Lengths = Lengths.all()) -> Layout { Layout.bare(size, lengths) }
@@ -78,6 +79,14 @@ pub fn cycles(whole: Layout, longest: Int) -> List<Scheme> {
   }
 
   schemes
+}
+
+pub fn cycle_route(scheme: Scheme, start: Int, end: Int) -> List<Leg> {
+  if end > scheme.size() {
+    scheme.route_across(start, end)
+  } else {
+    route(scheme.layout, start, end)
+  }
 }
 
 // Joining lists shows any item that's lost, repeated or out of order.

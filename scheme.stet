@@ -74,19 +74,15 @@ pub fn Scheme.max_pieces(self) -> Int {
   }
 }
 
-// Lists the pieces of the range, from left to right.
-pub fn Scheme.route(self, start: Int, end: Int) -> List<Leg> {
-  require 0 <= start < min(end, @size()) and @lengths.allows(end - start)
-  require (end <= @size() or @is_cycle()) and @stored() <= max_size - @size()
+// Lists the pieces of a range that wraps, from left to right.
+pub fn Scheme.route_across(self, start: Int, end: Int) -> List<Leg> {
+  require 0 <= start < @size() < end and @lengths.allows(end - start)
+  require @is_cycle() and @stored() <= max_size - @size()
   claim covers(result, start, end)
   claim result.size <= @max_pieces()
-  claim every leg in result {
-    @offers(leg) or (@is_cycle() and @offers(leg.moved(-@size())))
-  }
+  claim every leg in result { @offers(leg) or @offers(leg.moved(-@size())) }
 
   size = @size()
-  if end <= size { return route(@layout, start, end) }
-
   results = size + @layout.stored
   match @seam {
     :open | :split => split_route(@layout, start, end)

@@ -1,7 +1,7 @@
-import ./samples { Sketch, bare, cycles }
+import ./samples { Sketch, bare, cycle_route, cycles }
 
 fn spans(scheme: Scheme, start: Int, end: Int) -> List<(Int, Int)> {
-  scheme.route(start, end).map(leg => (leg.start, leg.end))
+  scheme.route_across(start, end).map(leg => (leg.start, leg.end))
 }
 
 test "a range that wraps is split at the seam, unless every range is stored" {
@@ -28,7 +28,7 @@ test "the legs cover each range of a cycle in order, and a slot always means the
     var meanings = Map<Int, (Int, Int)>()
     for start in 0..size {
       for end in start + 1..=start + scheme.lengths.longest {
-        legs = scheme.route(start, end)
+        legs = cycle_route(scheme, start, end)
         expect legs.size <= scheme.max_pieces()
 
         var at = start

@@ -1,6 +1,6 @@
 import ./lengths { Lengths }
 import ./route { route }
-import ./samples { Sketch, append, cycles, narrowed, numbers, singletons }
+import ./samples { Sketch, append, cycle_route, cycles, narrowed, numbers, singletons }
 
 fn no_cycle(layout: Layout) -> Scheme {
   Scheme { layout: Frozen.of(layout), lengths: layout.lengths.within(layout.size), seam: :open }
@@ -56,7 +56,8 @@ test "any cycle stores what it said it would, and answers every range" (
 
     for start in 0..size {
       for end in start + 1..=start + scheme.lengths.longest {
-        expect store.join(scheme.route(start, end)) == numbers(start, end).map(at => at % size)
+        expect store.join(cycle_route(scheme, start, end))
+          == numbers(start, end).map(at => at % size)
       }
     }
   }
