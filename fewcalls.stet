@@ -9,7 +9,7 @@ pub module
 import ./lengths as range_lengths
 import ./operation { Operation }
 import ./planner { Planner, halvings }
-import ./route { Leg, route }
+import ./route { Leg, covers, covers_few, route }
 import ./scheme { Scheme, all_long_ranges }
 import ./store { Store, laps }
 
@@ -296,6 +296,7 @@ pub fn Ranges.pieces(self, start: Int, end: Int) -> List<Piece<T>> fails BadRang
 
   var pieces = List<Piece<T>>()
   for leg in @legs(start, end) {
+    proof @store.supplies_group(leg)
     proof @store.operation.groups_fold(
       @store.values[leg.slot],
       @store.positions(),
@@ -313,17 +314,27 @@ fn Ranges.legs(self, start: Int, end: Int) -> List<Leg> fails BadRange {
     result.size > 0 and every leg in result { 0 <= leg.slot < @store.values.size }
   }
 
-  if not (0 <= start < end <= @plan.size()) { return @plan.wrapping_legs(start, end) }
+  claim if succeeds {
+    covers(result, start, end) and result.size <= @plan.max_calls() + 1
+  }
+
+  claim if succeeds {
+    every leg in result { @store.supplies(leg) }
+  }
+
+  if not (0 <= start < end <= @plan.size()) { return @wrapping_legs(start, end) }
   @plan.check_length(start, end)
-  route(@plan.scheme.layout, start, end)
+  legs = route(@plan.scheme.layout, start, end)
+  proof covers_few(legs, start, end)
+  legs
 }
 
 // A range that isn't inside the items has to start inside a cycle.
-fn Plan.wrapping_legs(self, start: Int, end: Int) -> List<Leg> fails BadRange {
-  size = @size()
-  if not (@is_cycle() and 0 <= start < size < end) { fail BadRange { start, end, size } }
-  @check_length(start, end)
-  @scheme.route_across(start, end)
+fn Ranges.wrapping_legs(self, start: Int, end: Int) -> List<Leg> fails BadRange {
+  size = @plan.size()
+  if not (@plan.is_cycle() and 0 <= start < size < end) { fail BadRange { start, end, size } }
+  @plan.check_length(start, end)
+  @plan.scheme.route_across(start, end)
 }
 
 fn Plan.check_length(self, start: Int, end: Int) fails BadRange {

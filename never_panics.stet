@@ -34,12 +34,12 @@ pub fn use_rules(take items: List<Rule>, take combine: fn(Rule, Rule) -> Rule, q
 pub type Tree = leaf(Int) | node(List<Tree>)
 pub data Rule { adjust: fn(Int) -> Int }
 
-pub data Query { limit: Limit, start: Int, end: Int }
+pub data Query { limit: Limit, is_cycle: Bool, start: Int, end: Int }
 
 fn use<T: Owned + Copy>(take items: List<T>, take combine: fn(T, T) -> T, query: Query) {
   claim terminates
 
-  Query { limit, start, end } = query
-  _ = Ranges.new(items, combine, limit).summary(start, end)
-  _ = Plan.new(items.size, limit).build(items, combine).pieces(start, end).size
+  Query { limit, is_cycle, start, end } = query
+  _ = Ranges.new(items, combine, limit, is_cycle: is_cycle).summary(start, end)
+  _ = Plan.new(items.size, limit, is_cycle: is_cycle).build(items, combine).pieces(start, end).size
 }

@@ -125,6 +125,43 @@ pub proof fn Operation.groups_join(
   }
 }
 
+// Where the items repeat, so do their groupings.
+pub proof fn Operation.groups_again(self, value: T, items: [T], start: Int, end: Int) {
+  claim if @groups(value, items + items, start, end) and end <= items.size {
+    @groups(value, items + items, start + items.size, end + items.size)
+  }
+
+  prove every bracketing: Bracketing {
+    if identical(@evaluate(bracketing, items + items, start, end), some(value))
+        and end <= items.size {
+      @groups(value, items + items, start + items.size, end + items.size)
+    }
+  } by {
+    @evaluates_again(bracketing, items, start, end)
+  }
+}
+
+proof fn Operation.evaluates_again(self, bracketing: Bracketing, items: [T], start: Int, end: Int) {
+  claim if end <= items.size and @evaluate(bracketing, items + items, start, end) is some(value) {
+    @groups(value, items + items, start + items.size, end + items.size)
+  }
+
+  size = items.size
+  match bracketing {
+    :item => if @evaluate(bracketing, items + items, start, end) is some(value) {
+      @groups_by(:item, value, items + items, start + size, end + size)
+    }
+    :pair(left, middle, right) => {
+      @evaluates_again(left, items, start, middle)
+      @evaluates_again(right, items, middle, end)
+      if @evaluate(left, items + items, start, middle) is some(first)
+          and @evaluate(right, items + items, middle, end) is some(second) {
+        @groups_join(first, second, items + items, start + size, middle + size, end + size)
+      }
+    }
+  }
+}
+
 // If the operation is associative, every grouping gives what combining from left to right does.
 pub proof fn Operation.groups_fold(self, value: T, items: [T], start: Int, end: Int) {
   claim if @is_associative() and @groups(value, items, start, end) {

@@ -11,7 +11,7 @@ import ./layout {
   run_results,
 }
 import ./lengths { Lengths }
-import ./scheme { Scheme }
+import ./scheme { Scheme, all_long_ranges }
 
 // Remembers the best layout for each size, lengths and limit on pieces, since the levels share most
 // of them.
@@ -40,7 +40,7 @@ pub fn Planner.smallest(
   }
 
   claim if result is some(layout) { layout.calls_to_build <= layout.stored + size }
-  claim (result is none) == is_impossible(size, lengths, max_pieces)
+  claim (result is none) == is_impossible(size, lengths, max_pieces, is_cycle: false)
   claim terminates
 
   @smallest_within(size, lengths, max_pieces, max_height)
@@ -56,6 +56,19 @@ pub fn Planner.smallest_scheme(
   max_pieces: Size,
 ) -> Scheme? {
   claim if result is some(scheme) { is_scheme_for(scheme, size, lengths, is_cycle, max_pieces) }
+  claim if result is some(scheme) and max_pieces >= min(2, bare_pieces(size, lengths)) {
+    scheme.stored() <= size * halvings(size) + if is_cycle { 2 * size } else { 0 }
+  }
+
+  claim if result is some(scheme) and max_pieces == 1 {
+    scheme.stored() <= all_long_ranges(size, lengths.longest, is_cycle)
+  }
+
+  claim if result is some(scheme) and bare_pieces(size, lengths) <= max_pieces {
+    scheme.stored() == 0
+  }
+
+  claim (result is none) == is_impossible(size, lengths, max_pieces, is_cycle)
   claim terminates
 
   in_row = lengths.within(size)
@@ -126,7 +139,7 @@ fn Planner.smallest_within(
     layout.calls_to_build <= layout.stored + size and layout.height <= halvings(size)
   }
 
-  claim (result is none) == is_impossible(size, lengths, max_pieces)
+  claim (result is none) == is_impossible(size, lengths, max_pieces, is_cycle: false)
   decreases 5 * levels + 4
 
   if lengths.most_units(size) <= max_pieces or max_pieces >= 2 {
@@ -409,10 +422,10 @@ spec fn is_scheme_for(
     and scheme.calls_to_build() <= scheme.stored() + size
 }
 
-spec fn is_impossible(size: Size, lengths: Lengths, max_pieces: Int) -> Bool {
+spec fn is_impossible(size: Size, lengths: Lengths, max_pieces: Int, is_cycle: Bool) -> Bool {
   max_pieces < bare_pieces(size, lengths)
     and (max_pieces == 0
-      or (max_pieces == 1 and long_ranges(size, lengths.longest) > Int.max_value()))
+      or (max_pieces == 1 and all_long_ranges(size, lengths.longest, is_cycle) > Int.max_value()))
 }
 
 // How many times a size can be halved, which is its base-2 logarithm, rounded down.

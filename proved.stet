@@ -19,11 +19,11 @@ fn subtract(left: Int, right: Int) -> Int { left - right }
 
 // Giving lengths never costs more storage for a limit on calls, or a higher ceiling for a limit on
 // storage. Nor does it make planning fail.
-pub fn lengths_cost_no_more(size: Size, limit: Limit, lengths: Lengths) -> Bool {
+pub fn lengths_cost_no_more(size: Size, limit: Limit, lengths: Lengths, is_cycle: Bool) -> Bool {
   claim succeeds and result
 
-  whole = Plan.new(size, limit) catch _ { return true }
-  narrow = Plan.new(size, limit, lengths)
+  whole = Plan.new(size, limit, Lengths.all(), is_cycle) catch _ { return true }
+  narrow = Plan.new(size, limit, lengths, is_cycle)
   match limit {
     :calls(_) => narrow.stored() <= whole.stored()
     :stored(_) => narrow.max_calls() <= whole.max_calls()
@@ -82,6 +82,35 @@ pub fn total(items: [Int], limit: Limit, start: Int, end: Int) -> Int {
   }
 
   summary
+}
+
+// A range that wraps has the items from its start to the last, and on from the first, each once.
+pub fn wrapping_total(items: [Int], limit: Limit, start: Int, end: Int) -> Int {
+  require 0 <= start < items.size < end
+  claim if end - start <= items.size <= 1 << 31 { succeeds }
+  claim if succeeds {
+    end - items.size <= start and result == items[start..].sum() + items[..end - items.size].sum()
+  }
+
+  summary = Ranges<Int>.new(items, add, limit, is_cycle: true).summary(start, end)
+  spec twice = items + items
+  prove every bracketing: Bracketing {
+    if adding().evaluate(bracketing, twice, start, end) is some(value) {
+      value == twice[start..end].sum()
+    }
+  } by {
+    bracketing_is_total(bracketing, adding(), twice, start, end)
+  }
+
+  prove twice[start..end] == items[start..] + items[..end - items.size]
+  summary
+}
+
+// Unless a cycle is asked for, a range that ends beyond the items is refused.
+pub fn beyond_the_end(items: [Int], limit: Limit, lengths: Lengths, start: Int, end: Int) -> Int {
+  claim if end > items.size { fails }
+
+  Ranges<Int>.new(items, add, limit, lengths).summary(start, end)
 }
 
 fn add(left: Int, right: Int) -> Int { left + right }

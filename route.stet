@@ -9,9 +9,10 @@ import ./place { Place, Row }
 // The summary of the items in start..end is kept in this slot.
 pub data Leg { start: Int, end: Int, slot: Int }
 
-// The same slot, for a range that's this many items further on.
-pub spec fn Leg.moved(self, distance: Int) -> Leg {
-  Leg { start: @start + distance, end: @end + distance, slot: @slot }
+// The same leg, numbered as on the first lap of a cycle of this size.
+pub spec fn Leg.on_first_lap(self, size: Int) -> Leg {
+  if not (0 <= size <= @start < @end <= 2 * size) { return self }
+  Leg { start: @start - size, end: @end - size, slot: @slot }
 }
 
 // Each leg starts where the one before it ended, and none is empty.
@@ -21,6 +22,17 @@ pub spec fn covers(legs: [Leg], start: Int, end: Int) -> Bool {
     and legs[legs.size - 1].end == end
     and (every leg in legs { leg.start < leg.end })
     and every index in 1..legs.size { legs[index - 1].end == legs[index].start }
+}
+
+// No leg is empty, so a range has no more of them than it has items.
+pub proof fn covers_few(legs: [Leg], start: Int, end: Int) {
+  require covers(legs, start, end)
+  decreases legs.size
+  claim legs.size <= end - start
+
+  if legs.size > 0 {
+    covers_few(legs[..legs.size - 1], start, legs[legs.size - 1].start)
+  }
 }
 
 // Lists the pieces of the items in start..end, from left to right.

@@ -9,7 +9,7 @@ import ./contents
 import ./layout { Layout, long_ranges, max_size }
 import ./lengths { Lengths }
 import ./place { Row }
-import ./route { Leg, covers, route }
+import ./route { Leg, covers, covers_few, route }
 
 pub type Seam =
   | open         // The items aren't a cycle, so no range crosses it.
@@ -24,7 +24,7 @@ pub data Scheme { layout: Frozen<Layout>, lengths: Lengths, seam: Seam }
       :open => layout.serves(lengths)
       :split => layout.serves(lengths.and_shorter())
       :runs => layout.serves(lengths) and lengths.longest >= 2
-      :every_range => layout.serves(lengths.and_shorter()) and layout.max_pieces == 1
+      :every_range => layout.serves(lengths) and lengths.longest >= 1 and layout.max_pieces == 1
     },
     layout.calls_to_build + seam.results(lengths.longest) <= Int.max_value()
 
@@ -43,7 +43,7 @@ pub fn Scheme.every_range(size: Size, lengths: Lengths) -> Scheme? {
   require 1 <= lengths.longest <= size
 
   if i128(size) * (lengths.longest - 1) > Int.max_value() { return none }
-  layout = try Layout.every_range(size, lengths.and_shorter())
+  layout = try Layout.every_range(size, lengths)
   Scheme { layout: Frozen.of(layout), lengths, seam: :every_range }
 }
 
@@ -80,7 +80,7 @@ pub fn Scheme.route_across(self, start: Int, end: Int) -> List<Leg> {
   require @is_cycle() and @stored() <= max_size - @size()
   claim covers(result, start, end)
   claim result.size <= @max_pieces()
-  claim every leg in result { @offers(leg) or @offers(leg.moved(-@size())) }
+  claim every leg in result { @offers(leg.on_first_lap(@size())) }
 
   size = @size()
   results = size + @layout.stored
@@ -100,23 +100,28 @@ pub fn Scheme.route_across(self, start: Int, end: Int) -> List<Leg> {
 }
 
 // Lists the layout's pieces up to the seam, and then those from its first item on.
-pub fn split_route(layout: Layout, start: Int, end: Int) -> List<Leg> {
+fn split_route(layout: Layout, start: Int, end: Int) -> List<Leg> {
   require 0 <= start < layout.size < end <= start + layout.size
   require layout.lengths.allows(layout.size - start) and layout.lengths.allows(end - layout.size)
   require layout.stored <= max_size - layout.size
   spec row = Row.of_items(layout.size)
   claim covers(result, start, end)
-  claim 2 <= result.size <= 2 * layout.max_pieces
-  claim every leg in result {
-    contents.offers(layout, row, leg) or contents.offers(layout, row, leg.moved(-layout.size))
-  }
+  claim 2 <= result.size <= min(2 * layout.max_pieces, end - start)
+  claim every leg in result { contents.offers(layout, row, leg.on_first_lap(layout.size)) }
 
   size = layout.size
   var legs = route(layout, start, size)
-  for leg in route(layout, 0, end - size) {
+  after = route(layout, 0, end - size)
+  spec before = legs.size
+  for index, leg in after {
+    invariant legs.size == before + index
+    invariant covers(legs, start, size + if index == 0 { 0 } else { after[index - 1].end })
+    invariant every done in legs { contents.offers(layout, row, done.on_first_lap(size)) }
+
     legs.push(Leg { start: size + leg.start, end: size + leg.end, slot: leg.slot })
   }
 
+  proof covers_few(legs, start, end)
   legs
 }
 

@@ -8,7 +8,7 @@ import ./lengths { Length }
 import ./operation { Operation }
 import ./place { Place, Row, Span }
 import ./route { Leg, covers }
-import ./scheme { Scheme, split_route }
+import ./scheme { Scheme, is_across_seam }
 
 // There's no `proved require` here, or in the places and routes. A user's release would have to
 // prove one of those again, for its own type of item, and that has broken it. So what the guards
@@ -60,7 +60,7 @@ pub fn Store.new(scheme: Scheme, take items: List<T>, take operation: Operation<
       store.add_leftward_run(place, size, longest - 2)
       store.add_rightward_run(place, 0, longest - 2)
     }
-    :every_range => store.add_across_seam(scheme.layout, longest)
+    :every_range => store.add_across_seam(size, longest)
   }
 
   store
@@ -80,10 +80,21 @@ pub fn Store.join(self, legs: [Leg]) -> T {
     identical(@operation.fold(@values_of(legs), 0, legs.size), some(result))
   }
 
-  if legs.size == 1 { return @values[legs[0].slot] }
-  proof if is_route {
-    @joins(@values[legs[0].slot], @spans[legs[0].slot], legs[1].slot)
+  prove every leg in legs {
+    if is_route { @groups(@values[leg.slot], leg.start, leg.end) }
+  } by {
+    @supplies_group(leg)
   }
+
+  if legs.size == 1 { return @values[legs[0].slot] }
+  proof @operation.groups_join(
+    @values[legs[0].slot],
+    @values[legs[1].slot],
+    @positions(),
+    start,
+    legs[1].start,
+    legs[1].end,
+  )
 
   var summary = @operation.apply(@values[legs[0].slot], @values[legs[1].slot])
   for index in 2..legs.size {
@@ -92,26 +103,83 @@ pub fn Store.join(self, legs: [Leg]) -> T {
       identical(@operation.fold(@values_of(legs), 0, index), some(summary))
     }
 
-    proof @joins(summary, Span { start, end: legs[index].start }, legs[index].slot)
+    spec leg = legs[index]
+    proof @operation.groups_join(
+      summary,
+      @values[leg.slot],
+      @positions(),
+      start,
+      leg.start,
+      leg.end,
+    )
     summary = @operation.apply(summary, @values[legs[index].slot])
   }
 
   summary
 }
 
-// Adds each range up to the longest that crosses a cycle's seam, from the piece on each side.
-fn Store.add_across_seam(edit self, layout: Layout, longest: Size) {
-  require longest <= layout.size and layout.size + layout.stored <= @values.size
-  require layout.lengths.shortest == 1 and longest <= layout.lengths.longest
+// Adds each range up to the longest that crosses a cycle's seam, from one that's an item shorter.
+fn Store.add_across_seam(edit self, size: Size, longest: Size) {
+  require 1 <= longest <= size <= @values.size
+  spec first = old @values.size
+  spec is_ready = (old self).is_cycle
+    and (old self).item_count == size
+    and (old self).has_units(Row.of_items(size), size)
+  claim @values.size == first + long_ranges(longest, longest)
+  claim Operation.apply.calls.size == long_ranges(longest, longest)
+  claim if is_ready { @has_across_seam(size, first, longest + 1, size + 1) }
 
   for length in 2..longest + 1 {
-    for end in layout.size + 1..layout.size + length {
-      spec span = Span { start: end - length, end }
-      spans: ProofOnly<List<Span?>> = proof_only(@spans + [some(span)])
-      @values.push(@join(split_route(layout, end - length, end)))
-      @spans = spans
+    spec shorter = long_ranges(length - 1, length - 1)
+
+    invariant @values.size == first + shorter and Operation.apply.calls.size == shorter
+    invariant @extends(old self)
+    invariant if is_ready { @has_across_seam(size, first, length, size + 1) }
+
+    // The first of the last length's results has just one item past the seam.
+    previous = if length == 2 { 0 } else { @values.size - (length - 2) }
+    start = size + 1 - length
+    @add_pair(
+      Leg { start, end: start + 1, slot: start },
+      Leg { start: start + 1, end: size + 1, slot: previous },
+    )
+    for item in 1..length - 1 {
+      spec added = shorter + item
+
+      invariant @values.size == first + added and Operation.apply.calls.size == added
+      invariant @extends(old self)
+      invariant if is_ready { @has_across_seam(size, first, length, size + item + 1) }
+
+      at = size + item
+      @add_pair(
+        Leg { start: start + item, end: at, slot: previous + item - 1 },
+        Leg { start: at, end: at + 1, slot: item },
+      )
     }
   }
+}
+
+// Adds the result of combining two legs' values. Unlike `add`, it lets one be on the second lap.
+fn Store.add_pair(edit self, left: Leg, right: Leg) {
+  require 0 <= left.slot < @values.size and 0 <= right.slot < @values.size
+  spec meets = left.end == right.start and (old self).supplies(left) and (old self).supplies(right)
+  spec span = if meets { some(Span { start: left.start, end: right.end }) } else { none }
+  claim @spans == old @spans + [span]
+  claim Operation.apply.calls.size == 1
+
+  proof @supplies_group(left)
+  proof @supplies_group(right)
+  proof @operation.groups_join(
+    @values[left.slot],
+    @values[right.slot],
+    @positions(),
+    left.start,
+    left.end,
+    right.end,
+  )
+  spans: ProofOnly<List<Span?>> = proof_only(@spans + [span])
+  @values.push(@operation.apply(@values[left.slot], @values[right.slot]))
+  @spans = spans
 }
 
 // Whether the slots of a row's units have been filled.
@@ -350,7 +418,7 @@ pub spec fn Store.groups(self, value: T, start: Int, end: Int) -> Bool {
 pub spec fn Store.positions(self) -> [T] { laps(@items(), @is_cycle) }
 
 // In a cycle, the items come round again.
-pub spec fn laps<T: Exact>(items: [T], is_cycle: Bool) -> [T] {
+pub spec fn laps<T: Owned + Copy>(items: [T], is_cycle: Bool) -> [T] {
   if is_cycle { items + items } else { items }
 }
 
@@ -369,7 +437,7 @@ pub spec fn Store.holds(self, scheme: Scheme) -> Bool {
 
 // The leg's slot holds its range, or in a cycle, the same range of the lap before.
 pub spec fn Store.supplies(self, leg: Leg) -> Bool {
-  @has(leg) or (@is_cycle and leg.end <= 2 * @item_count and @has(leg.moved(-@item_count)))
+  @has(leg) or (@is_cycle and @has(leg.on_first_lap(@item_count)))
 }
 
 pub spec fn Store.has(self, leg: Leg) -> Bool {

@@ -94,6 +94,30 @@ spec fn joined(spans: [Span?], first: Int, last: Int) -> Span? {
   if first == last { spans[first] } else { meet(joined(spans, first, last - 1), spans[last]) }
 }
 
+// A leg's value is a grouping of its range, on whichever lap that is.
+pub proof fn Store.supplies_group(self, leg: Leg) {
+  claim if @supplies(leg) { @groups(@values[leg.slot], leg.start, leg.end) }
+
+  if @supplies(leg) and not @has(leg) {
+    @operation.groups_again(
+      @values[leg.slot],
+      @items(),
+      leg.start - @item_count,
+      leg.end - @item_count,
+    )
+  }
+}
+
+// The ranges that cross the seam are here, up to those of this length and end.
+spec fn Store.has_across_seam(self, size: Int, first: Int, length: Int, end: Int) -> Bool {
+  every leg: Leg {
+    if is_across_seam(size, length, first, leg)
+        and (leg.end - leg.start < length or leg.end < end) {
+      @has(leg)
+    }
+  }
+}
+
 // Combining a value with the one in a slot gives a grouping of both their spans, if those meet.
 proof fn Store.joins(self, left: T, span: Span?, slot: Int) {
   claim if span is some(first)
