@@ -28,8 +28,10 @@ demo/main.stet is a longer program, which multiplies matrices.
 |-|-|
 | `Plan.new(size, :calls(n))` | Plans for at most n calls a query, with the least storage that it can find. |
 | `Plan.new(size, :stored(n))` | Plans for at most n stored results, with the fewest calls that it can find. |
-| `Lengths.new(shortest: s, longest: l)` | The lengths of range to plan for, as a last argument of `Plan.new` or `Ranges.new`. Either may be left out. |
+| `Lengths.new(shortest: s, longest: l)` | The lengths of range to plan for, as the argument after the limit in `Plan.new` or `Ranges.new`. Either may be left out. |
 | `plan.shortest()`, `plan.longest()` | The lengths that it answers. The longest is never above the number of items. |
+| `is_cycle: true` | Lets a range run past the end and round to the start, as a last argument of `Plan.new` or `Ranges.new`. |
+| `plan.is_cycle()` | Whether you asked for that. |
 | `plan.stored()` | Exactly how many results will be stored, besides the items. |
 | `plan.max_calls()` | No query makes more combining calls than this. |
 | `plan.calls_to_build()` | Exactly how many combining calls building will make. |
@@ -39,13 +41,13 @@ demo/main.stet is a longer program, which multiplies matrices.
 | `ranges.pieces(start, end)` | The items and stored results that `summary` combines, in order. It borrows them, and combines nothing. |
 | `ranges.items()`, `ranges.plan` | The items, and the plan that it was built by. |
 
-- `summary` and `pieces` fail with `BadRange` if the range is empty, backward or outside the items, or else if its length wasn't planned for. In that last case, `problem.missed_length()` is the plan's shortest or longest. Its `size` is always the number of items.
+- `summary` and `pieces` fail with `BadRange` if the range is empty, backward or outside the items, or else if its length wasn't planned for. In that last case, `problem.missed_length()` is the plan's shortest or longest. Its `size` is always the number of items. In a cycle, a range is outside the items only if its start is.
 - `Lengths.new` fails with `BadLengths` if a length is below 1, or the shortest is above the longest. A shortest above the number of items is allowed, and that plan stores nothing and refuses every range.
 - `combine` is kept, so it's a named function, which may have some arguments filled in, as in `multiply(_, _, modulus)`. It can't fail or use ports.
 - Float arithmetic is only nearly associative, so its summaries may round differently than a left-to-right loop does.
 - Building combines ranges that you may never ask for, and groups them in its own way. So a function that can overflow may panic where a left-to-right loop wouldn't.
 - Planning is quick for any sequence that fits in memory, but can take seconds or minutes from about 2^40 items.
-- Every limit can be met, except `:calls(0)` when the ranges of two items up to the longest are more than an Int can count. That fails with `TooManyResults`, and with no lengths it's over 2^32 items.
+- Every limit can be met, except `:calls(0)` when the ranges of two items up to the longest are more than an Int can count. That fails with `TooManyResults`, and with no lengths it's over 2^32 items, or about 3 billion in a cycle.
 
 ## A rolling window
 If you'll only ask about some lengths of range, say so, and less is stored. Lengths count items, and include both ends.
@@ -76,6 +78,32 @@ fn main() {
 }
 ```
 
+## A range that wraps
+If your items are a cycle, say so, with either kind of limit, and with lengths or without. In a cycle of n items, a range starts at any of 0 to n − 1, and may end beyond n. Position n is item 0 again, n + 1 is item 1, and so on. A range goes round once at most, and a longer one is refused as too long.
+
+```stet
+import me/fewcalls { BadRange, Ranges }
+
+fn add(left: Int, right: Int) -> Int { left + right }
+
+fn main() {
+  // A bus leaves every ten minutes, all day and all night.
+  buses = List.filled_by(1440, minute => if minute % 10 == 0 { 1 } else { 0 })
+  day = Ranges.new(buses, add, :calls(1), is_cycle: true)
+
+  // The night shift is from 22:00 to 06:00, and its pieces are numbered as it is.
+  Console.print("{day.summary(1320, 1800)} buses at night")  // 48 buses at night
+  for piece in day.pieces(1320, 1800) {
+    // 1320..1440 has 12, 1440..1800 has 36
+    Console.print("{piece.start}..{piece.end} has {piece.summary}")
+  }
+
+  // the range 1320..2761 is too long: the plan's longest is 1440
+  _ = day.summary(1320, 2761) catch BadRange(problem) { Console.print("{problem}") }
+}
+```
+Your limit covers the ranges that wrap too. The items are kept once, and `plan.size()` and `items()` still report those n.
+
 ## What it costs
 The builder picks evenly spaced dividing points, and stores the summaries that run outward from each. It then does the same inside the blocks between them, and for the row of the blocks' totals. With calls to spare, a level keeps only its totals. It tries many spacings on each level, and keeps the smallest. For a million items:
 
@@ -93,18 +121,24 @@ With lengths, it leaves out the results that only shorter or longer ranges would
 | Exactly 1,440 | 2.0 | 2.0 | 2.0 |
 | 1,000 or more | 10.0 | 2.6 | 2.0 |
 
+A cycle also stores the summaries that run outward from the point where its last item meets its first. If it's cheaper, it allows each side of that point half the calls instead. For a cycle of a million items:
+
+| Calls a query | 0 | 1 | 2 | 3 | 4 | 8 | 30 | 1,000 |
+|-|-:|-:|-:|-:|-:|-:|-:|-:|
+| Stored results for each item | 999,999 | 19.0 | 8.0 | 5.2 | 4.4 | 3.1 | 0.52 | 0.005 |
+
 Planning that many takes some 20 ms at most, or up to about 100 ms with lengths. Besides your own function's time, building takes some tens of nanoseconds a result, and a query of a few calls takes under a microsecond.
 
 ## What's proved
-With any combining function, for every call that returns:
-- A summary is what the range's items give under some way of bracketing them. So each is used once and in order, and no other is.
+With any combining function, in a cycle or not, for every call that returns:
+- A summary is what the range's items give under some way of bracketing them. So each is used once and in order, and no other is. For a range that wraps, those are the items from its start to the last, and on from the first.
 - If the function is associative, that's what combining them from left to right gives. A sum of Ints can overflow, so it isn't associative, but it's proved separately to give the exact total.
 - A range's pieces cover it in order, with no gap or overlap. There are at most `max_calls() + 1`, and each holds its own range's summary, in the same sense.
 - A summary is what the listed pieces give when they're combined from left to right, and it takes one call fewer than there are pieces.
 - No query makes more calls than `max_calls()`, and a plan keeps to the limit that you gave it.
 - Planning combines nothing, and nor does a call that fails. `plan.build` and `Ranges.new` store exactly `stored()` results, in exactly `calls_to_build()` calls. That's at most one call for each result, and one more for each item.
-- With `:calls(1)` or more, at most log2(size) results are stored for each item.
-- A call fails just in the cases that are listed above. So every range of a planned length is answered, wherever it starts, and any other is refused with no call.
+- With `:calls(1)` or more, at most log2(size) results are stored for each item, or in a cycle two more than that.
+- A call fails just in the cases that are listed above. So every range of a planned length is answered, wherever it starts, and any other is refused with no call. Unless you ask for a cycle, a range that ends beyond the items is refused.
 - Giving lengths never stores more under a limit on calls, never raises `max_calls()` under a limit on storage, and never makes planning fail.
 - `max_calls()` is below the longest length, unless there are no items. Nothing is stored if the limit on calls is the longest less one, or more, or if the shortest is above the number of items.
 - With `:calls(0)`, at most one result is stored for each range of two items up to the longest.
@@ -116,11 +150,12 @@ Every call does return or fail, unless your function panics or never ends, or me
 - The proofs count the calls of `Operation.apply`, and proved.stet shows for one function that each calls it once, with the values in order. That nothing else calls your function is only tested.
 - Nothing checks that your function is associative. For the proofs, that includes its panics: if one way to group three values overflows, so does the other.
 
-`stet add` takes about half a minute, since it proves the planner's and the routes' guards again. It then reports 11 unproved guards. Those are in the generic code, and never_panics.stet proves for those few types that they can't fail. For your own type they're checked at run time, so that your release has nothing to prove. To have them proved too, write `must not panic` at the top of your main file. That covers your function as well.
+`stet add` takes about half a minute, since it proves the planner's and the routes' guards again. It then reports 12 unproved guards. Those are in the generic code, and never_panics.stet proves for those few types that they can't fail. For your own type they're checked at run time, so that your release has nothing to prove. To have them proved too, write `must not panic` at the top of your main file. That covers your function as well.
 
 If your function itself queries a `Ranges` of the same type of item, the prover sees a recursion that may never end. The program still runs and releases, but not with `must not panic`, or with a proof that relies on the package's claims.
 
 ### Only tested
 - The storage is as small as the tables say. For the same lengths, allowing more calls never stores more, and a limit on storage gets the fewest calls that any limit on calls would fit in it. The storage isn't always the least possible, and for a short sequence it can be two or three times that.
+- A cycle with `:calls(1)` doesn't need those two more results for each item, and stays within log2(size).
 - Which message a failure has, and the numbers in it.
 - Another project can add the package, release a program that uses it, and prove its claims for a type of its own (test/imported.sh and test/any_item.sh).

@@ -14,7 +14,7 @@ stet add "$package" me/fewcalls > added 2>&1 || { cat added; exit 1; }
 cat added
 
 # Users are told of the guards in the generic code, which the README explains, and of no others.
-grep -q "has 11 unproved guards" added
+grep -q "has 12 unproved guards" added
 
 readme_example() {
   awk -v wanted="$1" '/^```$/ { on = 0 } on; /^```stet$/ { on = ++seen == wanted }' \
@@ -24,6 +24,7 @@ readme_example() {
 # The README's examples come first, followed by types of item that the package never uses itself.
 readme_example 1 > src/example.stet
 readme_example 2 > src/rolling.stet
+readme_example 3 > src/wrapping.stet
 
 # This was written before there were lengths. It relies on each call's list of failures, and on making
 # a BadRange from three fields.
@@ -52,6 +53,7 @@ cat > src/main.stet <<'END'
 import ./example
 import ./older
 import ./rolling
+import ./wrapping
 import me/fewcalls { BadRange, Ranges }
 
 data Matrix { a: F64, b: F64, c: F64, d: F64 }
@@ -76,6 +78,7 @@ fn add_modulo(left: Int, right: Int, modulus: Int) -> Int { (left + right) % mod
 fn main() {
   example.run()
   rolling.run()
+  wrapping.run()
   older.run()
 
   steps = List.filled(40, Matrix { a: 1.0, b: 1.0, c: 1.0, d: 0.0 })
@@ -103,6 +106,10 @@ bcde
 17188 stored results, 1 call a query
 the busiest day began at minute 8560, with 12520 visits
 the range 0..60 is too short: the plan's shortest is 1440
+48 buses at night
+1320..1440 has 12
+1440..1800 has 36
+the range 1320..2761 is too long: the plan's longest is 1440
 0 4 3 3
 Fibonacci 832040
 be 2
@@ -115,7 +122,7 @@ the range 1..4 isn't inside 0..3
 END
 
 # A user can also prove, for their own type of item, that it can't panic and that a summary is right.
-rm src/example.stet src/older.stet src/rolling.stet
+rm src/example.stet src/older.stet src/rolling.stet src/wrapping.stet
 cat > src/main.stet <<'END'
 must not panic
 
@@ -147,9 +154,11 @@ fn main() {
   )
   Console.print("{best(runs, 0, 3).name} from {runs.pieces(0, 3).size} piece")
   Console.print(best_of(runs.items()).name)
+  Console.print(best(Ranges<Run>.new(runs.items(), better, :calls(1), is_cycle: true), 2, 4).name)
 }
 END
 
 stet release
 test "$(out/main)" = "b from 1 piece
-b"
+b
+c"
