@@ -84,13 +84,14 @@ pub fn total(items: [Int], limit: Limit, start: Int, end: Int) -> Int {
   summary
 }
 
-// A range that wraps has the items from its start to the last, and on from the first, each once.
-pub fn wrapping_total(items: [Int], limit: Limit, start: Int, end: Int) -> Int {
-  require 0 <= start < items.size < end
-  claim if end - start <= items.size <= 1 << 31 { succeeds }
-  claim if succeeds {
-    end - items.size <= start and result == items[start..].sum() + items[..end - items.size].sum()
-  }
+// So is one in a cycle. A range that wraps has the items from its start to the last, and on from
+// the first, each once.
+pub fn cycle_total(items: [Int], limit: Limit, start: Int, end: Int) -> Int {
+  spec size = items.size
+  claim if 0 <= start < size <= 1 << 31 and start < end <= start + size { succeeds }
+  claim if succeeds { 0 <= start < size and start < end <= start + size }
+  claim if succeeds and end <= size { result == items[start..end].sum() }
+  claim if succeeds and end > size { result == items[start..].sum() + items[..end - size].sum() }
 
   summary = Ranges<Int>.new(items, add, limit, is_cycle: true).summary(start, end)
   spec twice = items + items
@@ -102,7 +103,8 @@ pub fn wrapping_total(items: [Int], limit: Limit, start: Int, end: Int) -> Int {
     bracketing_is_total(bracketing, adding(), twice, start, end)
   }
 
-  prove twice[start..end] == items[start..] + items[..end - items.size]
+  prove if end <= size { twice[start..end] == items[start..end] }
+  prove if end > size { twice[start..end] == items[start..] + items[..end - size] }
   summary
 }
 
