@@ -98,6 +98,7 @@ pub fn Store.join(self, legs: [Leg]) -> T {
 
   var summary = @operation.apply(@values[legs[0].slot], @values[legs[1].slot])
   for index in 2..legs.size {
+    // The summary so far covers the legs so far, whichever lap they are on.
     invariant if is_route { @groups(summary, start, legs[index - 1].end) }
     invariant if is_route {
       identical(@operation.fold(@values_of(legs), 0, index), some(summary))
