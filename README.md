@@ -130,24 +130,25 @@ A cycle also stores the summaries that run outward from the point where its last
 Planning that many takes some 20 ms at most, or up to about 100 ms with lengths. Besides your own function's time, building takes some tens of nanoseconds a result, and a query of a few calls takes under a microsecond.
 
 ## What's proved
-With any combining function, in a cycle or not, for every call that returns:
+These hold with any combining function, in a cycle or not, whenever the package returns an answer or a failure. A "call" is a call of your combining function.
 - A summary is what the range's items give under some way of bracketing them. So each is used once and in order, and no other is. For a range that wraps, those are the items from its start to the last, and on from the first.
 - If the function is associative, that's what combining them from left to right gives. A sum of Ints can overflow, so it isn't associative, but it's proved separately to give the exact total.
-- A range's pieces cover it in order, with no gap or overlap. There are at most `max_calls() + 1`, and each holds its own range's summary, in the same sense.
+- A range's pieces cover it in order, with no gap or overlap. There are at most `max_calls() + 1`, and each holds the summary of its own range.
 - A summary is what the listed pieces give when they're combined from left to right, and it takes one call fewer than there are pieces.
 - No query makes more calls than `max_calls()`, and a plan keeps to the limit that you gave it.
-- Planning combines nothing, and nor does a call that fails. `plan.build` and `Ranges.new` store exactly `stored()` results, in exactly `calls_to_build()` calls. That's at most one call for each result, and one more for each item.
+- Planning combines nothing, and nor does a build or a query that's refused. `plan.build` and `Ranges.new` store exactly `stored()` results, in exactly `calls_to_build()` calls. That's at most one call for each result, and one more for each item.
 - With `:calls(1)` or more, at most log2(size) results are stored for each item, or in a cycle two more than that.
-- A call fails just in the cases that are listed above. So every range of a planned length is answered, wherever it starts, and any other is refused with no call. Unless you ask for a cycle, a range that ends beyond the items is refused.
+- Planning, building and querying fail just in the cases that are listed under the first table. So every range of a planned length is answered, wherever it starts, and any other is refused with no call. Unless you ask for a cycle, a range that ends beyond the items is refused.
 - Giving lengths never stores more under a limit on calls, never raises `max_calls()` under a limit on storage, and never makes planning fail.
 - `max_calls()` is below the longest length, unless there are no items. Nothing is stored if the limit on calls is the longest less one, or more, or if the shortest is above the number of items.
-- With `:calls(0)`, at most one result is stored for each range of two items up to the longest.
+- With `:calls(0)`, at most one result is stored for each range of two items up to the longest. That includes the ranges below your shortest.
 
-Every call does return or fail, unless your function panics or never ends, or memory runs out. The package's own code can't panic, and its recursions have a limited depth.
+The package always does return an answer or a failure, unless your function panics or never ends, or memory runs out. The package's own code can't panic, and its recursions have a limited depth.
 
 ### Where the proofs stop
 - The code is the same for every type of item, but the proofs are checked for a few: Int, Text, an optional, a tree and a record that holds a function, each with any combining function.
 - The proofs count the calls of `Operation.apply`, and proved.stet shows for one function that each calls it once, with the values in order. That nothing else calls your function is only tested.
+- `max_calls()` is only proved to be a ceiling. With lengths, the costliest query may take about half that many, so the plan with the lower ceiling isn't always the one that makes fewer calls.
 - Nothing checks that your function is associative. For the proofs, that includes its panics: if one way to group three values overflows, so does the other.
 
 `stet add` takes about half a minute, since it proves the planner's and the routes' guards again. It then reports 12 unproved guards. Those are in the generic code, and never_panics.stet proves for those few types that they can't fail. For your own type they're checked at run time, so that your release has nothing to prove. To have them proved too, write `must not panic` at the top of your main file. That covers your function as well.
@@ -155,7 +156,8 @@ Every call does return or fail, unless your function panics or never ends, or me
 If your function itself queries a `Ranges` of the same type of item, the prover sees a recursion that may never end. The program still runs and releases, but not with `must not panic`, or with a proof that relies on the package's claims.
 
 ### Only tested
-- The storage is as small as the tables say. For the same lengths, allowing more calls never stores more, and a limit on storage gets the fewest calls that any limit on calls would fit in it. The storage isn't always the least possible, and for a short sequence it can be two or three times that.
-- A cycle with `:calls(1)` doesn't need those two more results for each item, and stays within log2(size).
+- The storage is as small as the tables say. For the same lengths, allowing more calls never stores more, and a limit on storage gets the lowest `max_calls()` of any limit on calls that would fit in it.
+- The storage isn't always the least possible. For a short sequence it can be two or three times that, and with a shortest length and `:calls(0)`, over a thousand times.
+- With `:calls(1)`, a cycle too stores at most log2(size) results for each item.
 - Which message a failure has, and the numbers in it.
 - Another project can add the package, release a program that uses it, and prove its claims for a type of its own (test/imported.sh and test/any_item.sh).
