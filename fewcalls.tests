@@ -527,3 +527,49 @@ test "storage for a cycle of a million items falls quickly as calls are added" {
   (calls, most) = each((1, 19_050_000), (3, 5_250_000), (8, 3_150_000), (30, 525_000), (1000, 5000))
   expect Plan.new(1_000_000, :calls(calls), is_cycle: true).stored() <= most
 }
+
+// Checks that each window of the numbers from 0 up has the right sum, from this many pieces at
+// most.
+fn check_windows(sums: Ranges<Int>, length: Int, max_pieces: Int) {
+  for start in 0..=sums.plan.size() - length {
+    expect sums.summary(start, start + length) == length * start + length * (length - 1) / 2
+    expect sums.pieces(start, start + length).size <= max_pieces
+  }
+}
+
+test "with no calls, a rolling day stores little more than its windows" {
+  day = Lengths.new(shortest: 1440, longest: 1440)
+  plan = Plan.new(10_000, :calls(0), day)
+  expect plan.stored() <= 28_561
+  expect Plan.new(10_000, :stored(28_561), day).max_calls() == 0
+  expect Plan.new(1_000_000, :calls(0), day).stored() <= 2_998_561
+  expect Plan.new(10_000, :calls(1), day).stored() <= 17_188
+  check_windows(plan.build(numbers(0, 10_000), add), 1440, max_pieces: 1)
+}
+
+test "with no calls, a cycle of shifts stores little more than its shifts" {
+  plan = Plan.new(1440, :calls(0), Lengths.new(shortest: 480, longest: 480), is_cycle: true)
+  expect plan.stored() <= 7200
+
+  shifts = plan.build(numbers(0, 1440), add)
+  expect shifts.summary(1320, 1800) == 230_160
+  for start in 0..1440 {
+    expect shifts.summary(start, start + 480) == items_at(start, start + 480, 1440).sum()
+    expect shifts.pieces(start, start + 480).size == 1
+  }
+}
+
+test "with no calls, the alphabet stores few ranges below its shortest" {
+  alphabet = "abcdefghijklmnopqrstuvwxyz"
+  items: List<Text> = alphabet.char_list().map(letter => "{letter}")
+  ranges = Ranges.new(items, then, :calls(0), Lengths.new(shortest: 10, longest: 12))
+  expect ranges.plan.stored() <= 100
+  expect (ranges.summary(0, 10), ranges.summary(14, 26)) == ("abcdefghij", "opqrstuvwxyz")
+  expect refusal(ranges, 0, 9) == "the range 0..9 is too short: the plan's shortest is 10"
+  for length in 10..=12 {
+    for start in 0..=26 - length {
+      expect ranges.summary(start, start + length) == alphabet[start..start + length]
+      expect ranges.pieces(start, start + length).size == 1
+    }
+  }
+}
