@@ -66,6 +66,12 @@ pub fn Plan.new(
     result.stored() <= all_long_ranges(size, lengths.longest, is_cycle)
   }
 
+  // Nor does it store more than one for each range that's allowed, and a few for each item.
+  claim if succeeds and limit == :calls(0) {
+    result.stored()
+      <= lengths.ranges_before(size, size, is_cycle) + size * if is_cycle { 4 } else { 2 }
+  }
+
   // Building takes a call for each result, and at most one more for each item.
   claim if succeeds { result.calls_to_build() <= result.stored() + size }
 

@@ -274,15 +274,21 @@ fn check_lengths(size: Size, limit: Limit, shortest: Int, longest: Int, is_cycle
     :stored(stored) => expect plan.stored() <= stored
   }
 
+  var answered = 0
   for start in 0..size {
     for end in start + 1..=if is_cycle { start + size + 1 } else { size } {
       if shortest <= end - start <= min(longest, size) {
         expect check_range(ranges, start, end) <= plan.max_calls()
+        answered += 1
       } else {
         expect refusal(ranges, start, end)
           .contains(if end - start < shortest { "short" } else { "long" })
       }
     }
+  }
+
+  if plan.max_calls() == 0 {
+    expect plan.stored() <= answered + size * if is_cycle { 4 } else { 2 }
   }
 }
 

@@ -57,3 +57,13 @@ internal fn Lengths.most_units(self, size: Size) -> Size {
 internal fn Lengths.in_blocks(self, width: Length) -> Lengths {
   Lengths { shortest: 1, longest: @longest / width }
 }
+
+// How many ranges of these lengths start before a position, among this many items.
+internal spec fn Lengths.ranges_before(self, position: Int, size: Int, is_cycle: Bool) -> Int {
+  decreases position
+
+  if position <= 0 { return 0 }
+  start = position - 1
+  longest = min(@longest, if is_cycle { size } else { size - start })
+  @ranges_before(start, size, is_cycle) + max(longest - @shortest + 1, 0)
+}
