@@ -66,3 +66,16 @@ fn Catalog.ranges_before(self, position: Size) -> i128 {
   cut_short = if @is_cycle { 0 } else { max(position - 1 + @lengths.longest - @size, 0) }
   i128(position) * (@lengths.longest - @step()) - i128(cut_short) * (cut_short + 1) / 2
 }
+
+// Says which range each slot stands for. The runs are only for building, so they're left out.
+pub spec fn Catalog.offers(self, leg: Leg) -> Bool {
+  @allows(leg.start, leg.end)
+    and leg.slot
+      == @first_slot(leg.start / @step() + 1, leg.start) + leg.end - leg.start - @lengths.shortest
+}
+
+// The slot that follows the first few dividers' runs, and the ranges that start before a position.
+pub spec fn Catalog.first_slot(self, dividers: Int, position: Int) -> Int {
+  runs = dividers * (@step() - 2) + min(dividers * @step(), @starts())
+  @size + runs + @lengths.ranges_before(position, @size, @is_cycle)
+}

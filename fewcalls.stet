@@ -12,6 +12,7 @@ import ./planner { Planner, halvings }
 import ./route { Leg, covers, covers_few, route }
 import ./scheme { Scheme, all_long_ranges }
 import ./store { Store, laps }
+import ./strategy { Strategy }
 
 pub type Limit =
   // No query combines more often than this. The plan is the smallest that's found.
@@ -24,9 +25,9 @@ pub type Lengths = range_lengths.Lengths
 pub type BadLengths = range_lengths.BadLengths
 
 // What a sequence will cost. It's worked out from the number of items, without combining any.
-pub type Plan { scheme: Scheme, lengths: Lengths }
-  claim @scheme.lengths.shortest <= @lengths.shortest
-    and @lengths.longest <= @scheme.lengths.longest
+pub type Plan { strategy: Strategy, lengths: Lengths }
+  claim @strategy.lengths().shortest <= @lengths.shortest
+    and @lengths.longest <= @strategy.lengths().longest
 
 // With no calls, each range up to the longest has its own result, and over 2^32 items may have more
 // than an Int can count.
@@ -85,7 +86,7 @@ pub fn Plan.new(
   claim if succeeds and lengths.shortest > size { result.stored() == 0 }
 
   scheme = cheapest_scheme(size, limit, lengths, is_cycle) else fail TooManyResults { size }
-  Plan { scheme, lengths: lengths.within(size) }
+  Plan { strategy: :scheme(scheme), lengths: lengths.within(size) }
 }
 
 // The search for some lengths skips cuts that the one for all lengths tries. A scheme for all of
@@ -133,10 +134,10 @@ pub spec fn has_too_many_results(size: Size, limit: Limit, lengths: Lengths) -> 
 }
 
 // The number of items.
-pub fn Plan.size(self) -> Size { @scheme.size() }
+pub fn Plan.size(self) -> Size { @strategy.size() }
 
 // Whether a range may run past the last item and on from the first.
-pub fn Plan.is_cycle(self) -> Bool { @scheme.is_cycle() }
+pub fn Plan.is_cycle(self) -> Bool { @strategy.is_cycle() }
 
 // A range of fewer items than this is refused.
 pub fn Plan.shortest(self) -> Int { @lengths.shortest }
@@ -145,13 +146,13 @@ pub fn Plan.shortest(self) -> Int { @lengths.shortest }
 pub fn Plan.longest(self) -> Int { @lengths.longest }
 
 // Exactly how many results will be stored, besides the items.
-pub fn Plan.stored(self) -> Int { @scheme.stored() }
+pub fn Plan.stored(self) -> Int { @strategy.stored() }
 
 // No query makes more combining calls than this.
-pub fn Plan.max_calls(self) -> Int { max(@scheme.max_pieces(), 1) - 1 }
+pub fn Plan.max_calls(self) -> Int { max(@strategy.max_pieces(), 1) - 1 }
 
 // Exactly how many combining calls it takes to make the stored results.
-pub fn Plan.calls_to_build(self) -> Int { @scheme.calls_to_build() }
+pub fn Plan.calls_to_build(self) -> Int { @strategy.calls_to_build() }
 
 pub spec fn Plan.keeps_to(self, limit: Limit) -> Bool {
   match limit {
@@ -171,7 +172,7 @@ pub spec fn Plan.allows(self, start: Int, end: Int) -> Bool {
 pub type Ranges<T: Owned + Copy> { pub readonly plan: Plan, store: Store<T> }
   // The plan's count of stored results is exact.
   claim @store.values.size == @plan.size() + @plan.stored()
-  claim @store.item_count == @plan.size() and @store.holds(@plan.scheme)
+  claim @store.item_count == @plan.size() and @store.holds(@plan.strategy)
 
 pub data WrongSize { planned: Size, given: Size }
 
@@ -219,7 +220,7 @@ pub fn Plan.build<T: Owned + Copy>(
 fn Ranges.of(take plan: Plan, take items: List<T>, take combine: fn(T, T) -> T) -> Ranges<T> {
   require items.size == plan.size()
 
-  store = Store.new(plan.scheme, items, Operation.new(combine))
+  store = Store.new(plan.strategy, items, Operation.new(combine))
   Ranges { plan, store }
 }
 
@@ -330,7 +331,11 @@ fn Ranges.legs(self, start: Int, end: Int) -> List<Leg> fails BadRange {
 
   if not (0 <= start < end <= @plan.size()) { return @wrapping_legs(start, end) }
   @plan.check_length(start, end)
-  legs = route(@plan.scheme.layout, start, end)
+  legs = match @plan.strategy {
+    :scheme(scheme) => route(scheme.layout, start, end)
+    :catalog(catalog) => [catalog.leg(start, end)]
+  }
+
   proof covers_few(legs, start, end)
   legs
 }
@@ -340,7 +345,10 @@ fn Ranges.wrapping_legs(self, start: Int, end: Int) -> List<Leg> fails BadRange 
   size = @plan.size()
   if not (@plan.is_cycle() and 0 <= start < size < end) { fail BadRange { start, end, size } }
   @plan.check_length(start, end)
-  @plan.scheme.route_across(start, end)
+  match @plan.strategy {
+    :scheme(scheme) => scheme.route_across(start, end)
+    :catalog(catalog) => [catalog.leg(start, end)]
+  }
 }
 
 fn Plan.check_length(self, start: Int, end: Int) fails BadRange {

@@ -9,6 +9,26 @@ import ./place { Place, Row }
 // The summary of the items in start..end is kept in this slot.
 pub data Leg { start: Int, end: Int, slot: Int }
 
+// The item at a position, which in a cycle of this size may be on the second lap.
+pub fn Leg.of_item(position: Int, size: Size) -> Leg {
+  require 0 <= position < 2 * size
+
+  Leg {
+    start: position,
+    end: position + 1,
+    slot: if position < size { position } else { position - size },
+  }
+}
+
+// The items in start..end, from a run of items that's kept from this slot on. A run doesn't repeat
+// its first item.
+pub fn Leg.of_run(start: Int, end: Int, run: Size, size: Size) -> Leg {
+  require 0 <= start < end <= 2 * size
+
+  if end - start == 1 { return Leg.of_item(start, size) }
+  Leg { start, end, slot: run + end - start - 2 }
+}
+
 // The same leg, numbered as on the first lap of a cycle of this size.
 pub spec fn Leg.on_first_lap(self, size: Int) -> Leg {
   if not (0 <= size <= @start < @end <= 2 * size) { return self }

@@ -1,14 +1,16 @@
-// Holds the items and the results that a scheme calls for, and does all the combining.
+// Holds the items and the results that a strategy calls for, and does all the combining.
 
 part proofs/store
 
+import ./catalog { Catalog }
 import ./contents
 import ./layout { Layout, Level, long_ranges }
 import ./lengths { Length }
 import ./operation { Operation }
 import ./place { Place, Row, Span }
 import ./route { Leg, covers }
-import ./scheme { Scheme, is_across_seam }
+import ./scheme { is_across_seam }
+import ./strategy { Strategy }
 
 // There's no `proved require` here, or in the places and routes. A user's release would have to
 // prove one of those again, for its own type of item, and that has broken it. So what the guards
@@ -33,34 +35,43 @@ pub type Store<T: Owned + Copy> {
   }
   claim every method { @extends(old self) }
 
-pub fn Store.new(scheme: Scheme, take items: List<T>, take operation: Operation<T>) -> Store<T> {
-  require items.size == scheme.size()
-  claim result.values.size == scheme.size() + scheme.stored()
-  claim Operation.apply.calls.size == scheme.calls_to_build()
+pub fn Store.new(
+  strategy: Strategy,
+  take items: List<T>,
+  take operation: Operation<T>,
+) -> Store<T> {
+  require items.size == strategy.size()
+  claim result.values.size == strategy.size() + strategy.stored()
+  claim Operation.apply.calls.size == strategy.calls_to_build()
   claim identical(result.items(), old items) and identical(result.operation, old operation)
-  claim result.holds(scheme)
+  claim result.holds(strategy)
 
-  size = scheme.size()
-  proof operation.groups_items(laps(items, scheme.is_cycle()))
+  size = strategy.size()
+  proof operation.groups_items(laps(items, strategy.is_cycle()))
   var store = Store {
     values: items,
     item_count: size,
     operation,
-    is_cycle: proof_only(scheme.is_cycle()),
+    is_cycle: proof_only(strategy.is_cycle()),
     spans: proof_only(range_list(0, size).map(start => some(Span { start, end: start + 1 }))),
   }
 
-  store.values.reserve(scheme.stored())
-  place = Place.of_items(size)
-  store.fill(scheme.layout, place)
-  longest = scheme.lengths.longest
-  match scheme.seam {
-    :open | :split => {}
-    :runs => {
-      store.add_leftward_run(place, size, longest - 2)
-      store.add_rightward_run(place, 0, longest - 2)
+  store.values.reserve(strategy.stored())
+  match strategy {
+    :scheme(scheme) => {
+      place = Place.of_items(size)
+      store.fill(scheme.layout, place)
+      longest = scheme.lengths.longest
+      match scheme.seam {
+        :open | :split => {}
+        :runs => {
+          store.add_leftward_run(place, size, longest - 2)
+          store.add_rightward_run(place, 0, longest - 2)
+        }
+        :every_range => store.add_across_seam(size, longest)
+      }
     }
-    :every_range => store.add_across_seam(size, longest)
+    :catalog(catalog) => store.add_catalog(catalog)
   }
 
   store
@@ -157,6 +168,55 @@ fn Store.add_across_seam(edit self, size: Size, longest: Size) {
         Leg { start: at, end: at + 1, slot: item },
       )
     }
+  }
+}
+
+fn Store.add_catalog(edit self, catalog: Catalog) {
+  require @item_count == catalog.size
+
+  for divider in 0..catalog.dividers() { @add_step(catalog, divider) }
+}
+
+// Adds a divider's runs, and the ranges that start in the step before it.
+fn Store.add_step(edit self, catalog: Catalog, divider: Size) {
+  require @item_count == catalog.size and divider < catalog.dividers()
+
+  (size, step) = (catalog.size, catalog.step())
+  (first, point) = (divider * step, (divider + 1) * step)
+  starts = min(step, catalog.starts() - first)
+  leftward = @values.size
+  @grow_leftward(Leg.of_item(point - 1, size), step - 1)
+  rightward = @values.size
+  @grow_rightward(Leg.of_item(point, size), starts - 1)
+  for start in first..first + starts {
+    end = start + step + 1
+    @add_pair(Leg.of_run(start, point, leftward, size), Leg.of_run(point, end, rightward, size))
+    @grow_rightward(
+      Leg { start, end, slot: @values.size - 1 },
+      catalog.longest_from(start) - step - 1,
+    )
+  }
+}
+
+// Adds this many results that end where a leg does, each an item longer than the last.
+fn Store.grow_leftward(edit self, from: Leg, count: Size) {
+  require 0 <= from.slot < @values.size and count <= from.start <= 2 * @item_count
+
+  var shorter = from
+  for _ in 0..count {
+    @add_pair(Leg.of_item(shorter.start - 1, @item_count), shorter)
+    shorter = Leg { start: shorter.start - 1, end: from.end, slot: @values.size - 1 }
+  }
+}
+
+// Adds this many results that start where a leg does, each an item longer than the last.
+fn Store.grow_rightward(edit self, from: Leg, count: Size) {
+  require 0 <= from.slot < @values.size and 0 <= from.end <= 2 * @item_count - count
+
+  var shorter = from
+  for _ in 0..count {
+    @add_pair(shorter, Leg.of_item(shorter.end, @item_count))
+    shorter = Leg { start: from.start, end: shorter.end + 1, slot: @values.size - 1 }
   }
 }
 
@@ -429,10 +489,10 @@ pub spec fn Store.values_of(self, legs: [Leg]) -> [T] {
   legs.map(leg => @values[leg.slot])
 }
 
-// Every leg that the scheme offers is here.
-pub spec fn Store.holds(self, scheme: Scheme) -> Bool {
-  @is_cycle == scheme.is_cycle() and every leg: Leg {
-    if scheme.offers(leg) { @has(leg) }
+// Every leg that the strategy offers is here.
+pub spec fn Store.holds(self, strategy: Strategy) -> Bool {
+  @is_cycle == strategy.is_cycle() and every leg: Leg {
+    if strategy.offers(leg) { @has(leg) }
   }
 }
 

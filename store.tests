@@ -1,13 +1,15 @@
 import ./lengths { Lengths }
+import ./scheme { Scheme }
 import ./route { route }
 import ./samples { Sketch, append, cycle_route, cycles, narrowed, numbers, singletons }
 
-fn no_cycle(layout: Layout) -> Scheme {
-  Scheme { layout: Frozen.of(layout), lengths: layout.lengths.within(layout.size), seam: :open }
+fn no_cycle(layout: Layout) -> Strategy {
+  lengths = layout.lengths.within(layout.size)
+  :scheme(Scheme { layout: Frozen.of(layout), lengths, seam: :open })
 }
 
-fn filled(scheme: Scheme) -> Store<List<Int>> {
-  Store.new(scheme, singletons(scheme.size()), Operation.new(append))
+fn filled(strategy: Strategy) -> Store<List<Int>> {
+  Store.new(strategy, singletons(strategy.size()), Operation.new(append))
 }
 
 test "any layout stores what it said it would, and answers every range" (sketch: Sketch) {
@@ -51,13 +53,31 @@ test "any cycle stores what it said it would, and answers every range" (
   above: Spread,
 ) {
   for scheme in cycles(sketch.layouts().last() else panic("there's a layout"), 1 + above) {
-    (store, size) = (filled(scheme), scheme.size())
+    (store, size) = (filled(:scheme(scheme)), scheme.size())
     expect store.values.size == size + scheme.stored()
 
     for start in 0..size {
       for end in start + 1..=start + scheme.lengths.longest {
         expect store.join(cycle_route(scheme, start, end))
           == numbers(start, end).map(at => at % size)
+      }
+    }
+  }
+}
+
+test "any catalog stores what it said it would, and has each allowed range in its slot" {
+  (size, is_cycle) = (each(2..=14), each(false, true))
+  for longest in 2..=size {
+    for shortest in 2..=longest {
+      catalog =
+        Catalog.new(size, Lengths.new(shortest, longest), is_cycle) else panic("there's a catalog")
+      store = filled(:catalog(catalog))
+      expect store.values.size == size + catalog.stored()
+
+      for start in 0..catalog.starts() {
+        for end in start + shortest..=start + catalog.longest_from(start) {
+          expect store.join([catalog.leg(start, end)]) == numbers(start, end).map(at => at % size)
+        }
       }
     }
   }
