@@ -16,6 +16,7 @@ None.
 10. Giving lengths never costs me more storage for my limit on calls, or a higher ceiling for my limit on storage.
 11. In a cycle, a range that wraps gives what combining its items in order would, from its start to the last item and on from the first, each one once.
 12. Unless I ask for a cycle, a range that ends beyond the items is refused.
+13. With no calls allowed, I store at most one result for each allowed range, and two more for each item, or four in a cycle.
 
 ## Other rules
 - A limit on stored results doesn't count the items, so every such limit, even 0, can be met.

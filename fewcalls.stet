@@ -6,13 +6,14 @@
 
 pub module
 
+import ./catalog { Catalog }
 import ./lengths as range_lengths
 import ./operation { Operation }
 import ./planner { Planner, halvings }
 import ./route { Leg, covers, covers_few, route }
 import ./scheme { Scheme, all_long_ranges }
 import ./store { Store, laps }
-import ./strategy { Strategy }
+import ./strategy { CountableCatalog, Strategy }
 
 pub type Limit =
   // No query combines more often than this. The plan is the smallest that's found.
@@ -85,8 +86,30 @@ pub fn Plan.new(
 
   claim if succeeds and lengths.shortest > size { result.stored() == 0 }
 
-  scheme = cheapest_scheme(size, limit, lengths, is_cycle) else fail TooManyResults { size }
-  Plan { strategy: :scheme(scheme), lengths: lengths.within(size) }
+  strategy = cheapest_strategy(size, limit, lengths, is_cycle) else fail TooManyResults { size }
+  Plan { strategy, lengths: lengths.within(size) }
+}
+
+// Each strategy is tried under every limit that it keeps to, so more calls never store more.
+fn cheapest_strategy(size: Size, limit: Limit, lengths: Lengths, is_cycle: Bool) -> Strategy? {
+  var best = Strategy.scheme(try cheapest_scheme(size, limit, lengths, is_cycle))
+  if Catalog.new(size, lengths, is_cycle) is some(any_catalog)
+      and CountableCatalog.of(any_catalog) is some(catalog) {
+    best = cheaper(best, :catalog(catalog), limit)
+  }
+
+  best
+}
+
+// Keeps the best so far, unless the other is within the limit too, and costs less.
+fn cheaper(take best: Strategy, take other: Strategy, limit: Limit) -> Strategy {
+  is_cheaper = match limit {
+    :calls(calls) => other.max_calls() <= calls and other.stored() < best.stored()
+    :stored(stored) => other.stored() <= stored
+      and (other.max_calls(), other.stored()) < (best.max_calls(), best.stored())
+  }
+
+  if is_cheaper { other } else { best }
 }
 
 // The search for some lengths skips cuts that the one for all lengths tries. A scheme for all of
@@ -149,7 +172,7 @@ pub fn Plan.longest(self) -> Int { @lengths.longest }
 pub fn Plan.stored(self) -> Int { @strategy.stored() }
 
 // No query makes more combining calls than this.
-pub fn Plan.max_calls(self) -> Int { max(@strategy.max_pieces(), 1) - 1 }
+pub fn Plan.max_calls(self) -> Int { @strategy.max_calls() }
 
 // Exactly how many combining calls it takes to make the stored results.
 pub fn Plan.calls_to_build(self) -> Int { @strategy.calls_to_build() }

@@ -579,3 +579,11 @@ test "with no calls, the alphabet stores few ranges below its shortest" {
     }
   }
 }
+
+test "with no calls, planning still fails by the count of every range up to the longest" {
+  (most, is_cycle) = each((1 << 32, false), (3_037_000_500, true))
+  expect Plan.new(most, :calls(0), Lengths.new(shortest: most), is_cycle).stored() <= 5 * most
+  expect Plan.new(most + 1, :calls(0), Lengths.new(shortest: most), is_cycle) fails TooManyResults {
+    ..,
+  }
+}

@@ -49,10 +49,10 @@ pub fn Strategy.calls_to_build(self) -> Int {
   }
 }
 
-pub fn Strategy.max_pieces(self) -> Int {
+pub fn Strategy.max_calls(self) -> Int {
   match self {
-    :scheme(scheme) => scheme.max_pieces()
-    :catalog(_) => 1
+    :scheme(scheme) => max(scheme.max_pieces(), 1) - 1
+    :catalog(_) => 0
   }
 }
 

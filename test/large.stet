@@ -61,10 +61,10 @@ fn check(limit: Limit, lengths: Lengths = Lengths.all(), is_cycle: Bool = false)
 
 fn add(left: Int, right: Int) -> Int { left + right }
 
-fn check_rolling_day() {
+fn check_rolling_day(stored: Size, calls: Int) {
   day = Lengths.new(shortest: 1440, longest: 1440)
-  sums = Ranges.new(List.filled_by(size, at => at), add, :stored(2_100_000), day)
-  if sums.plan.max_calls() > 1 { panic("a day takes more than one call") }
+  sums = Ranges.new(List.filled_by(size, at => at), add, :stored(stored), day)
+  if sums.plan.max_calls() > calls { panic("a day takes too many calls") }
   for start in 0..998_561 {
     if sums.summary(start, start + 1440) != 1440 * start + 1_036_080 { panic("a day is wrong") }
   }
@@ -84,11 +84,14 @@ fn main() {
   }
 
   check(:calls(0), Lengths.new(shortest: 5, longest: 12))
-  check_rolling_day()
+  check(:calls(0), Lengths.new(shortest: 600_000, longest: 600_009))
+  check_rolling_day(stored: 2_100_000, calls: 1)
+  check_rolling_day(stored: 2_998_561, calls: 0)
 
   for calls in [1, 2, 3, 4, 8, 30, 1000] { check(:calls(calls), is_cycle: true) }
   for stored in [10_000, 5 * size] { check(:stored(stored), is_cycle: true) }
   check(:calls(0), Lengths.new(shortest: 5, longest: 12), is_cycle: true)
+  check(:calls(0), Lengths.new(shortest: 600_000, longest: 600_003), is_cycle: true)
   check(:calls(1), Lengths.new(shortest: 1440, longest: 1440), is_cycle: true)
   check(:stored(50_000), Lengths.new(shortest: 1000), is_cycle: true)
 }
