@@ -587,3 +587,28 @@ test "with no calls, planning still fails by the count of every range up to the 
     ..,
   }
 }
+
+test "a million items with a shortest of 999,000 store two results for each start" {
+  plan = Plan.new(1_000_000, :calls(each(1, 2, 3, 8)), Lengths.new(shortest: 999_000))
+  expect plan.stored() <= 2002
+
+  sums = plan.build(numbers(0, 1_000_000), add)
+  expect sums.summary(0, 999_000) == 499_000_000_500
+  expect sums.summary(1000, 1_000_000) == 499_999_000_500
+  expect sums.summary(0, 1_000_000) == 499_999_500_000
+}
+
+test "room for two results for each start answers a long window in one call" {
+  plan = Plan.new(1_000_000, :stored(2002), Lengths.new(shortest: 999_000, longest: 999_000))
+  expect plan.max_calls() <= 1
+  check_windows(plan.build(numbers(0, 1_000_000), add), 999_000, max_pieces: 2)
+}
+
+test "shorter sequences store two results for each start too" {
+  expect Plan.new(400, :calls(1), Lengths.new(shortest: 365, longest: 365)).stored() <= 72
+  expect Plan.new(10_000, :calls(1), Lengths.new(shortest: 9000, longest: 9000)).stored() <= 2002
+
+  ranges = letters(:calls(1), Lengths.new(shortest: 10))
+  expect ranges.plan.stored() <= 2
+  expect ranges.summary(0, 10) == "abcdefghij"
+}
