@@ -74,6 +74,17 @@ pub fn Plan.new(
       <= lengths.ranges_before(size, size, is_cycle) + size * if is_cycle { 4 } else { 2 }
   }
 
+  // With no cycle and a shortest above half the items, a plan that may make a call stores no more
+  // than two results for each start. With room for that many, it needs no second call.
+  claim if succeeds and not is_cycle and 2 * lengths.shortest > size {
+    enough = 2 * max(size - lengths.shortest + 1, 0)
+    match limit {
+      :calls(calls) => calls == 0 or result.stored() <= enough
+      :stored(stored) => (result.max_calls() == 0 or result.stored() <= enough)
+        and if stored >= enough { result.max_calls() <= 1 }
+    }
+  }
+
   // Building takes a call for each result, and at most one more for each item.
   claim if succeeds { result.calls_to_build() <= result.stored() + size }
 

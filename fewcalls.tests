@@ -274,12 +274,13 @@ fn check_lengths(size: Size, limit: Limit, shortest: Int, longest: Int, is_cycle
     :stored(stored) => expect plan.stored() <= stored
   }
 
-  var answered = 0
+  var answered = 0, starts = Set<Int>()
   for start in 0..size {
     for end in start + 1..=if is_cycle { start + size + 1 } else { size } {
       if shortest <= end - start <= min(longest, size) {
         expect check_range(ranges, start, end) <= plan.max_calls()
         answered += 1
+        _ = starts.add(start)
       } else {
         expect refusal(ranges, start, end)
           .contains(if end - start < shortest { "short" } else { "long" })
@@ -289,6 +290,12 @@ fn check_lengths(size: Size, limit: Limit, shortest: Int, longest: Int, is_cycle
 
   if plan.max_calls() == 0 {
     expect plan.stored() <= answered + size * if is_cycle { 4 } else { 2 }
+  }
+
+  if not is_cycle and 2 * shortest > size {
+    allows_call = plan.max_calls() >= 1 or (limit is :calls(calls) and calls >= 1)
+    if allows_call { expect plan.stored() <= 2 * starts.size }
+    if limit is :stored(stored) and stored >= 2 * starts.size { expect plan.max_calls() <= 1 }
   }
 }
 
@@ -301,7 +308,7 @@ test "a short sequence answers just the lengths that were planned for, whichever
 }
 
 test "the planned lengths are answered where levels are nested" {
-  (shortest, longest) = each((1, 9), (7, 30), (16, 16), (40, 200))
+  (shortest, longest) = each((1, 9), (7, 30), (16, 16), (40, 200), (51, 70), (90, 200))
   check_lengths(101, :calls(each(0, 1, 2, 3, 6)), shortest, longest)
 }
 
