@@ -7,6 +7,7 @@ import ./contents
 import ./layout { Layout, Level, long_ranges }
 import ./lengths { Length }
 import ./operation { Operation }
+import ./pivot { Pivot }
 import ./place { Place, Row, Span }
 import ./route { Leg, covers }
 import ./scheme { is_across_seam }
@@ -72,6 +73,7 @@ pub fn Store.new(
       }
     }
     :catalog(catalog) => store.add_catalog(catalog)
+    :pivot(pivot) => store.add_pivot(pivot)
   }
 
   store
@@ -196,6 +198,15 @@ fn Store.add_step(edit self, catalog: Catalog, divider: Size) {
       catalog.longest_from(start) - step - 1,
     )
   }
+}
+
+fn Store.add_pivot(edit self, pivot: Pivot) {
+  require @item_count == pivot.size
+
+  core = Leg { start: pivot.core_start(), end: pivot.point(), slot: @values.size }
+  @add_fold(core.start, core.end - 1)
+  @grow_leftward(core, core.start)
+  @grow_rightward(Leg.of_item(core.end, pivot.size), pivot.rightward())
 }
 
 // Adds this many results that end where a leg does, each an item longer than the last.

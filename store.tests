@@ -82,3 +82,18 @@ test "any catalog stores what it said it would, and has each allowed range in it
     }
   }
 }
+
+test "any pivot stores what it said it would, and answers each allowed range" {
+  size = each(2..=15)
+  for shortest in size / 2 + 1..=size {
+    pivot = Pivot.new(size, Lengths.new(shortest)) else panic("there's a pivot")
+    store = filled(:pivot(pivot))
+    expect store.values.size == size + pivot.stored()
+
+    for start in 0..=size - shortest {
+      for end in start + shortest..=size {
+        expect store.join(pivot.route(start, end)) == numbers(start, end)
+      }
+    }
+  }
+}

@@ -4,12 +4,14 @@ must not panic
 
 import ./catalog { Catalog }
 import ./lengths { Lengths }
-import ./route { Leg }
+import ./pivot { Pivot }
+import ./route { Leg, covers, covers_few, route }
 import ./scheme { Scheme }
 
 pub type Strategy =
   | scheme(Scheme)  // There's one for any lengths and any limit.
   | catalog(CountableCatalog)
+  | pivot(Pivot)
 
 pub type CountableCatalog = Catalog where it.stored() <= Int.max_value()
 
@@ -17,6 +19,7 @@ pub fn Strategy.size(self) -> Size {
   match self {
     :scheme(scheme) => scheme.size()
     :catalog(catalog) => catalog.size
+    :pivot(pivot) => pivot.size
   }
 }
 
@@ -25,6 +28,7 @@ pub fn Strategy.lengths(self) -> Lengths {
   match self {
     :scheme(scheme) => scheme.lengths
     :catalog(catalog) => catalog.lengths
+    :pivot(pivot) => pivot.lengths
   }
 }
 
@@ -32,6 +36,7 @@ pub fn Strategy.is_cycle(self) -> Bool {
   match self {
     :scheme(scheme) => scheme.is_cycle()
     :catalog(catalog) => catalog.is_cycle
+    :pivot(_) => false
   }
 }
 
@@ -39,6 +44,7 @@ pub fn Strategy.stored(self) -> Int {
   match self {
     :scheme(scheme) => scheme.stored()
     :catalog(catalog) => Int(catalog.stored())
+    :pivot(pivot) => pivot.stored()
   }
 }
 
@@ -46,6 +52,7 @@ pub fn Strategy.calls_to_build(self) -> Int {
   match self {
     :scheme(scheme) => scheme.calls_to_build()
     :catalog(catalog) => Int(catalog.stored())
+    :pivot(pivot) => pivot.calls_to_build()
   }
 }
 
@@ -53,7 +60,22 @@ pub fn Strategy.max_calls(self) -> Int {
   match self {
     :scheme(scheme) => max(scheme.max_pieces(), 1) - 1
     :catalog(_) => 0
+    :pivot(pivot) => pivot.max_calls()
   }
+}
+
+// Lists the pieces of an allowed range that doesn't wrap, from left to right.
+pub inline fn Strategy.route(self, start: Int, end: Int) -> List<Leg> {
+  match self {
+    :scheme(scheme) => route(scheme.layout, start, end)
+    :catalog(catalog) => [catalog.leg(start, end)]
+    :pivot(pivot) => pivot.route(start, end)
+  }
+}
+
+// The same for one that does. Only a scheme tells the two apart.
+pub inline fn Strategy.route_across(self, start: Int, end: Int) -> List<Leg> {
+  if self is :scheme(scheme) { scheme.route_across(start, end) } else { @route(start, end) }
 }
 
 // Says which range each slot stands for.
@@ -61,5 +83,6 @@ pub spec fn Strategy.offers(self, leg: Leg) -> Bool {
   match self {
     :scheme(scheme) => scheme.offers(leg)
     :catalog(catalog) => catalog.offers(leg)
+    :pivot(pivot) => pivot.offers(leg)
   }
 }
