@@ -17,6 +17,7 @@ None.
 11. In a cycle, a range that wraps gives what combining its items in order would, from its start to the last item and on from the first, each one once.
 12. Unless I ask for a cycle, a range that ends beyond the items is refused.
 13. With no calls allowed, I store at most one result for each allowed range, and two more for each item, or four in a cycle.
+14. With a call allowed, no cycle, and a shortest above half the items, I store at most two results for each allowed start.
 
 ## Other rules
 - A limit on stored results doesn't count the items, so every such limit, even 0, can be met.

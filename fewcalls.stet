@@ -9,6 +9,7 @@ pub module
 import ./catalog { Catalog }
 import ./lengths as range_lengths
 import ./operation { Operation }
+import ./pivot { Pivot }
 import ./planner { Planner, halvings }
 import ./route { Leg, covers }
 import ./scheme { Scheme, all_long_ranges }
@@ -107,6 +108,10 @@ fn cheapest_strategy(size: Size, limit: Limit, lengths: Lengths, is_cycle: Bool)
   if Catalog.new(size, lengths, is_cycle) is some(any_catalog)
       and CountableCatalog.of(any_catalog) is some(catalog) {
     best = cheaper(best, :catalog(catalog), limit)
+  }
+
+  if not is_cycle and Pivot.new(size, lengths) is some(pivot) {
+    best = cheaper(best, :pivot(pivot), limit)
   }
 
   best

@@ -171,10 +171,11 @@ fn build_and_query(
   start: Int,
   end: Int,
   is_cycle: Bool = false,
+  lengths: Lengths = Lengths.all(),
 ) -> Int {
   tested claim if succeeds { add.calls.size == result }
 
-  sums = Ranges.new(numbers(0, size), add_by_name, limit, is_cycle: is_cycle)
+  sums = Ranges.new(numbers(0, size), add_by_name, limit, lengths, is_cycle)
   expect sums.summary(start, end) == items_at(start, end, size).sum()
   sums.plan.calls_to_build() + sums.pieces(start, end).size - 1
 }
@@ -618,4 +619,23 @@ test "shorter sequences store two results for each start too" {
   ranges = letters(:calls(1), Lengths.new(shortest: 10))
   expect ranges.plan.stored() <= 2
   expect ranges.summary(0, 10) == "abcdefghij"
+}
+
+test "with a shortest too, the function is called just as often as the plan and the pieces say" {
+  (size, is_cycle) = (each(2, 7, 12), each(false, true))
+  limit: Limit = each(:calls(0), :calls(1), :stored(9))
+  for shortest in 2..=size {
+    _ = build_and_query(size, limit, size - shortest, size, is_cycle, Lengths.new(shortest))
+  }
+}
+
+test "the costs compare in the same ways when the shortest is about half the items, or more" (
+  more: Extra,
+  below: Extra,
+  spread: u8,
+  is_cycle: Bool,
+) {
+  size = 200 + more
+  shortest = size - below % (size * 2 / 3)
+  check_costs(size, Lengths.new(shortest, shortest + spread), 4, is_cycle)
 }

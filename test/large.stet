@@ -85,6 +85,8 @@ fn main() {
 
   check(:calls(0), Lengths.new(shortest: 5, longest: 12))
   check(:calls(0), Lengths.new(shortest: 600_000, longest: 600_009))
+  check(:calls(1), Lengths.new(shortest: 500_001))
+  check(:stored(2002), Lengths.new(shortest: 999_000))
   check_rolling_day(stored: 2_100_000, calls: 1)
   check_rolling_day(stored: 2_998_561, calls: 0)
 
