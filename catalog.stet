@@ -26,7 +26,12 @@ pub fn Catalog.new(size: Size, lengths: Lengths, is_cycle: Bool) -> Catalog? {
 }
 
 // Each result takes a call to make.
-pub fn Catalog.stored(self) -> i128 { @in_runs(@dividers()) + @ranges_before(@starts()) }
+pub fn Catalog.stored(self) -> i128 {
+  spec allowed = @lengths.ranges_before(@size, @size, @is_cycle)
+  claim 0 <= result <= allowed + @size * if @is_cycle { 4 } else { 2 }
+
+  @in_runs(@dividers()) + @ranges_before(@starts())
+}
 
 // How many positions a range can start at.
 pub fn Catalog.starts(self) -> Size {
@@ -45,6 +50,7 @@ pub fn Catalog.longest_from(self, start: Size) -> Int {
 // The one piece that an allowed range is.
 pub fn Catalog.leg(self, start: Size, end: Int) -> Leg {
   require @allows(start, end) and @stored() <= max_size - @size
+  claim result.start == start and result.end == end and @offers(result)
 
   first = @size + @in_runs(start / @step() + 1) + @ranges_before(start)
   Leg { start, end, slot: Int(first + end - start - @lengths.shortest) }
@@ -63,6 +69,12 @@ fn Catalog.in_runs(self, dividers: Size) -> i128 {
 // How many ranges start before this position. With no cycle, each of the last few starts has one
 // range fewer than the start before it.
 fn Catalog.ranges_before(self, position: Size) -> i128 {
+  claim if position <= @starts() {
+    result == @lengths.ranges_before(position, @size, @is_cycle)
+  } by {
+    @lengths.counts_ranges(position, @size, @is_cycle)
+  }
+
   cut_short = if @is_cycle { 0 } else { max(position - 1 + @lengths.longest - @size, 0) }
   i128(position) * (@lengths.longest - @step()) - i128(cut_short) * (cut_short + 1) / 2
 }

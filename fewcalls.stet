@@ -11,7 +11,7 @@ import ./lengths as range_lengths
 import ./operation { Operation }
 import ./pivot { Pivot }
 import ./planner { Planner, halvings }
-import ./route { Leg, covers }
+import ./route { Leg, covers, covers_few }
 import ./scheme { Scheme, all_long_ranges }
 import ./store { Store, laps }
 import ./strategy { CountableCatalog, Strategy }
@@ -98,6 +98,8 @@ pub fn Plan.new(
 
   claim if succeeds and lengths.shortest > size { result.stored() == 0 }
 
+  proof lengths.counts_ranges(size, size, is_cycle)
+  proof lengths.within(size).counts_ranges(size, size, is_cycle)
   strategy = cheapest_strategy(size, limit, lengths, is_cycle) else fail TooManyResults { size }
   Plan { strategy, lengths: lengths.within(size) }
 }
@@ -370,7 +372,9 @@ fn Ranges.legs(self, start: Int, end: Int) -> List<Leg> fails BadRange {
 
   if not (0 <= start < end <= @plan.size()) { return @wrapping_legs(start, end) }
   @plan.check_length(start, end)
-  @plan.strategy.route(start, end)
+  legs = @plan.strategy.route(start, end)
+  proof covers_few(legs, start, end)
+  legs
 }
 
 // A range that isn't inside the items has to start inside a cycle.

@@ -61,9 +61,38 @@ internal fn Lengths.in_blocks(self, width: Length) -> Lengths {
 // How many ranges of these lengths start before a position, among this many items.
 internal spec fn Lengths.ranges_before(self, position: Int, size: Int, is_cycle: Bool) -> Int {
   decreases position
+  claim result >= 0
 
   if position <= 0 { return 0 }
   start = position - 1
   longest = min(@longest, if is_cycle { size } else { size - start })
   @ranges_before(start, size, is_cycle) + max(longest - @shortest + 1, 0)
+}
+
+proof fn Lengths.ranges_rise(self, less: Int, more: Int, size: Int, is_cycle: Bool) {
+  about @ranges_before(less, size, is_cycle), @ranges_before(more, size, is_cycle)
+
+  decreases more
+
+  claim if less <= more {
+    @ranges_before(less, size, is_cycle) <= @ranges_before(more, size, is_cycle)
+  }
+
+  if less < more and more > 0 { @ranges_rise(less, more - 1, size, is_cycle) }
+}
+
+// The same count in closed form. With no cycle, each of the last few starts has one range fewer
+// than the start before it.
+internal proof fn Lengths.counts_ranges(self, position: Int, size: Int, is_cycle: Bool) {
+  decreases position
+
+  spec longest = min(@longest, size)
+  spec starts = if is_cycle { position } else { min(position, size - @shortest + 1) }
+  spec cut_short = if is_cycle { 0 } else { max(starts - 1 + longest - size, 0) }
+  claim if position >= 0 and @shortest <= longest {
+    2 * @ranges_before(position, size, is_cycle)
+      == 2 * starts * (longest - @shortest + 1) - cut_short * (cut_short + 1)
+  }
+
+  if position > 0 { @counts_ranges(position - 1, size, is_cycle) }
 }

@@ -174,14 +174,38 @@ fn Store.add_across_seam(edit self, size: Size, longest: Size) {
 }
 
 fn Store.add_catalog(edit self, catalog: Catalog) {
-  require @item_count == catalog.size
+  require @item_count == catalog.size == @values.size
+  spec is_ready = (old self).has_items() and (old self).is_cycle == catalog.is_cycle
+  claim @values.size == catalog.size + catalog.stored()
+  claim Operation.apply.calls.size == catalog.stored()
+  claim if is_ready { @has_catalog(catalog, catalog.starts()) }
 
-  for divider in 0..catalog.dividers() { @add_step(catalog, divider) }
+  for divider in 0..catalog.dividers() {
+    spec start = min(divider * catalog.step(), catalog.starts())
+
+    invariant @values.size == catalog.first_slot(divider, start)
+    invariant Operation.apply.calls.size == @values.size - catalog.size
+    invariant @extends(old self)
+    invariant if is_ready { @has_catalog(catalog, start) }
+
+    @add_step(catalog, divider)
+  }
 }
 
 // Adds a divider's runs, and the ranges that start in the step before it.
 fn Store.add_step(edit self, catalog: Catalog, divider: Size) {
   require @item_count == catalog.size and divider < catalog.dividers()
+  spec from = divider * catalog.step()
+  spec to = min(from + catalog.step(), catalog.starts())
+  spec first_slot = catalog.first_slot(divider, from)
+  spec results = catalog.first_slot(divider + 1, to) - first_slot
+  spec is_ready = old @values.size == first_slot
+    and (old self).has_items()
+    and (old self).is_cycle == catalog.is_cycle
+    and (old self).has_catalog(catalog, from)
+  claim @values.size == old @values.size + results
+  claim Operation.apply.calls.size == results
+  claim if is_ready { @has_catalog(catalog, to) }
 
   (size, step) = (catalog.size, catalog.step())
   (first, point) = (divider * step, (divider + 1) * step)
@@ -191,7 +215,20 @@ fn Store.add_step(edit self, catalog: Catalog, divider: Size) {
   rightward = @values.size
   @grow_rightward(Leg.of_item(point, size), starts - 1)
   for start in first..first + starts {
+    spec added = catalog.first_slot(divider + 1, start) - first_slot
+
+    invariant @values.size >= rightward + starts - 1
+    invariant @values.size == old @values.size + added and Operation.apply.calls.size == added
+    invariant @extends(old self)
+    invariant if is_ready { @has_grown_leftward(point - 1, point, step - 1, leftward) }
+    invariant if is_ready {
+      @has_grown_rightward(point, point + 1, starts - 1, rightward)
+    }
+
+    invariant if is_ready { @has_catalog(catalog, start) }
+
     end = start + step + 1
+    prove start / step == divider
     @add_pair(Leg.of_run(start, point, leftward, size), Leg.of_run(point, end, rightward, size))
     @grow_rightward(
       Leg { start, end, slot: @values.size - 1 },
@@ -201,9 +238,20 @@ fn Store.add_step(edit self, catalog: Catalog, divider: Size) {
 }
 
 fn Store.add_pivot(edit self, pivot: Pivot) {
-  require @item_count == pivot.size
+  require @item_count == pivot.size == @values.size
+  claim @values.size == pivot.size + pivot.stored()
+  claim Operation.apply.calls.size == pivot.calls_to_build()
+  claim if (old self).has_items() {
+    every leg: Leg {
+      if pivot.offers(leg) { @has(leg) }
+    }
+  }
 
   core = Leg { start: pivot.core_start(), end: pivot.point(), slot: @values.size }
+  proof if @has_items() {
+    @units_join(Row.of_items(pivot.size), pivot.size, core.start, core.end)
+  }
+
   @add_fold(core.start, core.end - 1)
   @grow_leftward(core, core.start)
   @grow_rightward(Leg.of_item(core.end, pivot.size), pivot.rightward())
@@ -212,9 +260,24 @@ fn Store.add_pivot(edit self, pivot: Pivot) {
 // Adds this many results that end where a leg does, each an item longer than the last.
 fn Store.grow_leftward(edit self, from: Leg, count: Size) {
   require 0 <= from.slot < @values.size and count <= from.start <= 2 * @item_count
+  spec is_ready = (old self).has_items()
+    and (old self).supplies(from)
+    and ((old self).is_cycle or from.start <= (old self).item_count)
+  claim @values.size == old @values.size + count
+  claim Operation.apply.calls.size == count
+  claim if is_ready {
+    @has_grown_leftward(from.start, from.end, count, old @values.size)
+  }
 
   var shorter = from
-  for _ in 0..count {
+  for done in 0..count {
+    invariant shorter.start == from.start - done and shorter.end == from.end
+    invariant @extends(old self)
+    invariant if is_ready { @supplies(shorter) }
+    invariant if is_ready {
+      @has_grown_leftward(from.start, from.end, done, old @values.size)
+    }
+
     @add_pair(Leg.of_item(shorter.start - 1, @item_count), shorter)
     shorter = Leg { start: shorter.start - 1, end: from.end, slot: @values.size - 1 }
   }
@@ -223,9 +286,24 @@ fn Store.grow_leftward(edit self, from: Leg, count: Size) {
 // Adds this many results that start where a leg does, each an item longer than the last.
 fn Store.grow_rightward(edit self, from: Leg, count: Size) {
   require 0 <= from.slot < @values.size and 0 <= from.end <= 2 * @item_count - count
+  spec is_ready = (old self).has_items()
+    and (old self).supplies(from)
+    and ((old self).is_cycle or from.end + count <= (old self).item_count)
+  claim @values.size == old @values.size + count
+  claim Operation.apply.calls.size == count
+  claim if is_ready {
+    @has_grown_rightward(from.start, from.end, count, old @values.size)
+  }
 
   var shorter = from
-  for _ in 0..count {
+  for done in 0..count {
+    invariant shorter.start == from.start and shorter.end == from.end + done
+    invariant @extends(old self)
+    invariant if is_ready { @supplies(shorter) }
+    invariant if is_ready {
+      @has_grown_rightward(from.start, from.end, done, old @values.size)
+    }
+
     @add_pair(shorter, Leg.of_item(shorter.end, @item_count))
     shorter = Leg { start: from.start, end: shorter.end + 1, slot: @values.size - 1 }
   }

@@ -3,9 +3,10 @@
 must not panic
 
 import ./catalog { Catalog }
+import ./layout { max_size }
 import ./lengths { Lengths }
 import ./pivot { Pivot }
-import ./route { Leg, covers, covers_few, route }
+import ./route { Leg, route }
 import ./scheme { Scheme }
 
 pub type Strategy =
@@ -66,6 +67,9 @@ pub fn Strategy.max_calls(self) -> Int {
 
 // Lists the pieces of an allowed range that doesn't wrap, from left to right.
 pub inline fn Strategy.route(self, start: Int, end: Int) -> List<Leg> {
+  require 0 <= start < end <= @size() and @lengths().allows(end - start)
+  require @stored() <= max_size - @size()
+
   match self {
     :scheme(scheme) => route(scheme.layout, start, end)
     :catalog(catalog) => [catalog.leg(start, end)]
@@ -73,9 +77,16 @@ pub inline fn Strategy.route(self, start: Int, end: Int) -> List<Leg> {
   }
 }
 
-// The same for one that does. Only a scheme tells the two apart.
+// The same for one that does.
 pub inline fn Strategy.route_across(self, start: Int, end: Int) -> List<Leg> {
-  if self is :scheme(scheme) { scheme.route_across(start, end) } else { @route(start, end) }
+  require 0 <= start < @size() < end and @lengths().allows(end - start)
+  require @is_cycle() and @stored() <= max_size - @size()
+
+  match self {
+    :scheme(scheme) => scheme.route_across(start, end)
+    :catalog(catalog) => [catalog.leg(start, end)]
+    :pivot(_) => never
+  }
 }
 
 // Says which range each slot stands for.

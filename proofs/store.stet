@@ -118,6 +118,28 @@ spec fn Store.has_across_seam(self, size: Int, first: Int, length: Int, end: Int
   }
 }
 
+spec fn Store.has_items(self) -> Bool { @has_units(Row.of_items(@item_count), @item_count) }
+
+// The first few results that add items to the left of start..end are here, from this slot on.
+spec fn Store.has_grown_leftward(self, start: Int, end: Int, count: Int, first: Int) -> Bool {
+  every slot in first..first + count {
+    @has_span(slot, Span { start: start - 1 - (slot - first), end })
+  }
+}
+
+spec fn Store.has_grown_rightward(self, start: Int, end: Int, count: Int, first: Int) -> Bool {
+  every slot in first..first + count {
+    @has_span(slot, Span { start, end: end + 1 + slot - first })
+  }
+}
+
+// The catalog's ranges that start before this position are here.
+spec fn Store.has_catalog(self, catalog: Catalog, position: Int) -> Bool {
+  every leg: Leg {
+    if catalog.offers(leg) and leg.start < position { @has(leg) }
+  }
+}
+
 // Combining a value with the one in a slot gives a grouping of both their spans, if those meet.
 proof fn Store.joins(self, left: T, span: Span?, slot: Int) {
   claim if span is some(first)
