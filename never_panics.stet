@@ -6,7 +6,7 @@
 // proved.stet, it would make `stet add` take over twice as long.
 must not panic
 
-import ./fewcalls { Limit, Plan, Ranges }
+import ./fewcalls { Lengths, Limit, Plan, Ranges }
 
 // A user's release may prove the package's claims again for its own type of item. So they're
 // checked here for each kind of type that the prover treats differently, with any combining
@@ -34,12 +34,12 @@ pub fn use_rules(take items: List<Rule>, take combine: fn(Rule, Rule) -> Rule, q
 pub type Tree = leaf(Int) | node(List<Tree>)
 pub data Rule { adjust: fn(Int) -> Int }
 
-pub data Query { limit: Limit, is_cycle: Bool, start: Int, end: Int }
+pub data Query { limit: Limit, lengths: Lengths, is_cycle: Bool, start: Int, end: Int }
 
 fn use<T: Owned + Copy>(take items: List<T>, take combine: fn(T, T) -> T, query: Query) {
   claim terminates
 
-  Query { limit, is_cycle, start, end } = query
-  _ = Ranges.new(items, combine, limit, is_cycle: is_cycle).summary(start, end)
-  _ = Plan.new(items.size, limit, is_cycle: is_cycle).build(items, combine).pieces(start, end).size
+  Query { limit, lengths, is_cycle, start, end } = query
+  _ = Ranges.new(items, combine, limit, lengths, is_cycle).summary(start, end)
+  _ = Plan.new(items.size, limit, lengths, is_cycle).build(items, combine).pieces(start, end).size
 }
