@@ -98,6 +98,7 @@ pub fn Plan.new(
 
   claim if succeeds and lengths.shortest > size { result.stored() == 0 }
 
+  // A catalog counts its ranges by the lengths that fit in the items, which comes to the same.
   proof lengths.counts_ranges(size, size, is_cycle)
   proof lengths.within(size).counts_ranges(size, size, is_cycle)
   strategy = cheapest_strategy(size, limit, lengths, is_cycle) else fail TooManyResults { size }

@@ -271,6 +271,7 @@ fn Store.grow_leftward(edit self, from: Leg, count: Size) {
 
   var shorter = from
   for done in 0..count {
+    // The latest result has gained an item on each pass.
     invariant shorter.start == from.start - done and shorter.end == from.end
     invariant @extends(old self)
     invariant if is_ready { @supplies(shorter) }
