@@ -11,7 +11,7 @@ import ./lengths as range_lengths
 import ./operation { Operation }
 import ./pivot { Pivot }
 import ./planner { Planner, halvings }
-import ./route { Leg, covers, covers_few }
+import ./route { Leg, covers, covers_few, route }
 import ./scheme { Scheme, all_long_ranges }
 import ./store { Store, laps }
 import ./strategy { CountableCatalog, Strategy }
@@ -373,7 +373,12 @@ fn Ranges.legs(self, start: Int, end: Int) -> List<Leg> fails BadRange {
 
   if not (0 <= start < end <= @plan.size()) { return @wrapping_legs(start, end) }
   @plan.check_length(start, end)
-  legs = @plan.strategy.route(start, end)
+  legs = match @plan.strategy {
+    :scheme(scheme) => route(scheme.layout, start, end)
+    :catalog(catalog) => [catalog.leg(start, end)]
+    :pivot(pivot) => pivot.route(start, end)
+  }
+
   proof covers_few(legs, start, end)
   legs
 }
@@ -383,7 +388,11 @@ fn Ranges.wrapping_legs(self, start: Int, end: Int) -> List<Leg> fails BadRange 
   size = @plan.size()
   if not (@plan.is_cycle() and 0 <= start < size < end) { fail BadRange { start, end, size } }
   @plan.check_length(start, end)
-  @plan.strategy.route_across(start, end)
+  match @plan.strategy {
+    :scheme(scheme) => scheme.route_across(start, end)
+    :catalog(catalog) => [catalog.leg(start, end)]
+    :pivot(_) => never
+  }
 }
 
 fn Plan.check_length(self, start: Int, end: Int) fails BadRange {

@@ -3,10 +3,9 @@
 must not panic
 
 import ./catalog { Catalog }
-import ./layout { max_size }
 import ./lengths { Lengths }
 import ./pivot { Pivot }
-import ./route { Leg, route }
+import ./route { Leg }
 import ./scheme { Scheme }
 
 pub type Strategy =
@@ -62,30 +61,6 @@ pub fn Strategy.max_calls(self) -> Int {
     :scheme(scheme) => max(scheme.max_pieces(), 1) - 1
     :catalog(_) => 0
     :pivot(pivot) => pivot.max_calls()
-  }
-}
-
-// Lists the pieces of an allowed range that doesn't wrap, from left to right.
-pub inline fn Strategy.route(self, start: Int, end: Int) -> List<Leg> {
-  require 0 <= start < end <= @size() and @lengths().allows(end - start)
-  require @stored() <= max_size - @size()
-
-  match self {
-    :scheme(scheme) => route(scheme.layout, start, end)
-    :catalog(catalog) => [catalog.leg(start, end)]
-    :pivot(pivot) => pivot.route(start, end)
-  }
-}
-
-// The same for one that does.
-pub inline fn Strategy.route_across(self, start: Int, end: Int) -> List<Leg> {
-  require 0 <= start < @size() < end and @lengths().allows(end - start)
-  require @is_cycle() and @stored() <= max_size - @size()
-
-  match self {
-    :scheme(scheme) => scheme.route_across(start, end)
-    :catalog(catalog) => [catalog.leg(start, end)]
-    :pivot(_) => never
   }
 }
 
