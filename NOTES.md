@@ -21,7 +21,8 @@ None.
 
 ## Other rules
 - A limit on stored results doesn't count the items, so every such limit, even 0, can be met.
-- The storage needn't be the least possible.
+- The storage needn't be the least possible, and more than half of it may go unused.
+- Rule 14 holds under a limit on storage too, unless there's room for a ceiling of no calls, which comes first.
 - A limit on calls is a ceiling. A plan may need fewer, as when there are few items. `max_calls()` is a ceiling too, and the costliest query may be a few calls under it.
 - A sequence may be empty. It then has no range to ask about.
 - A range of one piece costs no calls, and its summary is a copy of that piece.

@@ -47,7 +47,7 @@ demo/main.stet is a longer program, which multiplies matrices.
 - Float arithmetic is only nearly associative, so its summaries may round differently than a left-to-right loop does.
 - Building combines ranges that you may never ask for, and groups them in its own way. So a function that can overflow may panic where a left-to-right loop wouldn't.
 - Planning is quick for any sequence that fits in memory, but can take seconds or minutes from about 2^40 items.
-- Every limit can be met, except `:calls(0)` when the ranges of two items up to the longest are more than an Int can count. That fails with `TooManyResults`, and with no lengths it's over 2^32 items, or about 3 billion in a cycle.
+- Every limit can be met, except `:calls(0)` when the ranges of two items up to the longest are more than an Int can count. That fails with `TooManyResults`, and with no lengths it's over 2^32 items, or about 3 billion in a cycle. It fails even if a shortest length would leave most of those out.
 
 ## A rolling window
 If you'll only ask about some lengths of range, say so, and less is stored. Lengths count items, and include both ends.
@@ -111,7 +111,7 @@ The builder picks evenly spaced dividing points, and stores the summaries that r
 |-|-:|-:|-:|-:|-:|-:|-:|-:|
 | Stored results for each item | 500,000 | 17.0 | 6.0 | 3.2 | 2.4 | 1.1 | 0.16 | 0.002 |
 
-With lengths, it leaves out the results that only shorter or longer ranges would use, though a few that it keeps may go unused. A million items then store this many million results:
+With lengths, it leaves out many of the results that only shorter or longer ranges would use. A million items then store this many million results:
 
 | Lengths | 1 call | 2 calls | 3 calls |
 |-|-:|-:|-:|
@@ -120,6 +120,11 @@ With lengths, it leaves out the results that only shorter or longer ranges would
 | 60 to 1,440 | 6.9 | 2.4 | 2.0 |
 | Exactly 1,440 | 2.0 | 2.0 | 2.0 |
 | 1,000 or more | 10.0 | 2.6 | 2.0 |
+| 999,000 or more | 0.002 | 0.002 | 0.002 |
+
+- With no calls, it stores at most one result for each allowed range, and two more for each item, or four in a cycle. The extra ones are what the shortest ranges are made from.
+- With a call or more, no cycle, and a shortest above half the items, it stores at most two results for each position where an allowed range can start.
+- Some results may still go unused by any query, and that can be more than half of them. With no calls, the rolling day above stores 25,744 results, and uses 8,561.
 
 A cycle also stores the summaries that run outward from the point where its last item meets its first. If it's cheaper, it allows each side of that point half the calls instead. For a cycle of a million items:
 
@@ -141,7 +146,8 @@ These hold with any combining function, in a cycle or not, whenever the package 
 - Planning, building and querying fail just in the cases that are listed under the first table. So every range of a planned length is answered, wherever it starts, and any other is refused with no call. Unless you ask for a cycle, a range that ends beyond the items is refused.
 - Giving lengths never stores more under a limit on calls, never raises `max_calls()` under a limit on storage, and never makes planning fail.
 - `max_calls()` is below the longest length, unless there are no items. Nothing is stored if the limit on calls is the longest less one, or more, or if the shortest is above the number of items.
-- With `:calls(0)`, at most one result is stored for each range of two items up to the longest. That includes the ranges below your shortest.
+- With `:calls(0)`, at most one result is stored for each allowed range, and two more for each item, or four in a cycle. Nor is it ever more than one for each range of two items up to the longest.
+- With no cycle, a shortest above half the items, and `:calls(1)` or more, at most two results are stored for each position where an allowed range can start. A limit on storage with that much room gets a `max_calls()` of 1 at most, and only stores more than that if it's 0.
 
 The package always does return an answer or a failure, unless your function panics or never ends, or memory runs out. The package's own code can't panic, and its recursions have a limited depth.
 
@@ -157,7 +163,7 @@ If your function itself queries a `Ranges` of the same type of item, the prover 
 
 ### Only tested
 - The storage is as small as the tables say. For the same lengths, allowing more calls never stores more, and a limit on storage gets the lowest `max_calls()` of any limit on calls that would fit in it.
-- The storage isn't always the least possible. For a short sequence it can be two or three times that, and with a shortest length and `:calls(0)`, over a thousand times.
+- The storage isn't always the least possible. For a short sequence it can be two or three times that, and with `:calls(0)` and a shortest of nearly all the items, over a thousand times.
 - With `:calls(1)`, a cycle too stores at most log2(size) results for each item.
 - Which message a failure has, and the numbers in it.
 - Another project can add the package, release a program that uses it, and prove its claims for a type of its own (test/imported.sh and test/any_item.sh).

@@ -31,8 +31,8 @@ pub type Plan { strategy: Strategy, lengths: Lengths }
   claim @strategy.lengths().shortest <= @lengths.shortest
     and @lengths.longest <= @strategy.lengths().longest
 
-// With no calls, each range up to the longest has its own result, and over 2^32 items may have more
-// than an Int can count.
+// With no calls, the ranges of two items up to the longest have to be few enough for an Int to
+// count, whatever the shortest is. Over 2^32 items may have too many.
 pub data TooManyResults { size: Size }
 
 TooManyResults is Shown {

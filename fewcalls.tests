@@ -559,6 +559,9 @@ test "with no calls, a rolling day stores little more than its windows" {
   expect Plan.new(1_000_000, :calls(0), day).stored() <= 2_998_561
   expect Plan.new(10_000, :calls(1), day).stored() <= 17_188
   check_windows(plan.build(numbers(0, 10_000), add), 1440, max_pieces: 1)
+
+  // README.md gives this count.
+  expect plan.stored() == 25_744
 }
 
 test "with no calls, a cycle of shifts stores little more than its shifts" {
