@@ -23,7 +23,7 @@ None.
 - A limit on stored results doesn't count the items, so every such limit, even 0, can be met.
 - The storage needn't be the least possible, and more than half of it may go unused.
 - Rule 14 holds under a limit on storage too, unless there's room for a ceiling of no calls, which comes first.
-- A limit on calls is a ceiling. A plan may need fewer, as when there are few items. `max_calls()` is a ceiling too, and the costliest query may be a few calls under it.
+- A limit on calls is a ceiling. A plan may need fewer, as when there are few items. `max_calls()` is only a ceiling too, and may be far above any query, with lengths or without. "Fewest calls" means the lowest ceiling.
 - A sequence may be empty. It then has no range to ask about.
 - A range of one piece costs no calls, and its summary is a copy of that piece.
 - A build that needs more memory than there is ends the program, so look at `plan.stored()` first.
@@ -31,4 +31,4 @@ None.
 - A bad range's size is always the number of items.
 - My limits and lengths cover a cycle's wrapping ranges too, and its plan counts whatever is stored for them. The items are kept once.
 - A plan whose shortest is above the number of items reports that shortest as it was given, and a ceiling of no calls.
-- For the same lengths, allowing more calls never stores more, and a limit on storage gets the fewest calls that any limit on calls would fit in it.
+- For the same lengths, allowing more calls never stores more, and a limit on storage gets the lowest ceiling of any limit on calls that would fit in it.

@@ -27,13 +27,13 @@ demo/main.stet is a longer program, which multiplies matrices.
 | Call | What it does |
 |-|-|
 | `Plan.new(size, :calls(n))` | Plans for at most n calls a query, with the least storage that it can find. |
-| `Plan.new(size, :stored(n))` | Plans for at most n stored results, with the fewest calls that it can find. |
+| `Plan.new(size, :stored(n))` | Plans for at most n stored results, with the fewest calls that it can find. That means the lowest `max_calls()`. |
 | `Lengths.new(shortest: s, longest: l)` | The lengths of range to plan for, as the argument after the limit in `Plan.new` or `Ranges.new`. Either may be left out. |
 | `plan.shortest()`, `plan.longest()` | The lengths that it answers. The longest is never above the number of items. |
 | `is_cycle: true` | Lets a range run past the end and round to the start, as a last argument of `Plan.new` or `Ranges.new`. |
 | `plan.is_cycle()` | Whether you asked for that. |
 | `plan.stored()` | Exactly how many results will be stored, besides the items. |
-| `plan.max_calls()` | No query makes more combining calls than this. |
+| `plan.max_calls()` | No query makes more combining calls than this. It's only a ceiling, and may be far above any query. |
 | `plan.calls_to_build()` | Exactly how many combining calls building will make. |
 | `plan.build(items, combine)` | Makes the `Ranges`. It fails with `WrongSize` unless there are `plan.size()` items. |
 | `Ranges.new(items, combine, limit)` | Plans and builds in one step. |
@@ -134,6 +134,23 @@ A cycle also stores the summaries that run outward from the point where its last
 
 Planning that many takes some 20 ms at most, or up to about 100 ms with lengths. Besides your own function's time, building takes some tens of nanoseconds a result, and a query of a few calls takes under a microsecond.
 
+### The ceiling on calls
+`max_calls()` is only a ceiling, and may be far above what any query takes, with lengths or without. Wherever a plan is said to have the "fewest calls", that means the lowest ceiling, so it isn't always the plan whose queries make the fewest.
+
+| Items | Limit | `max_calls()` | The costliest query |
+|-|-|-:|-:|
+| 10,000, with a length of exactly 1,440 | `:stored(19)` | 954 | 487 |
+| The same | `:stored(25)` | 742 | 699 |
+| A cycle of 29 | `:stored(7)` | 21 | 14 |
+
+### The calls to build
+A plan isn't chosen by its calls to build, so giving lengths or raising a limit can raise them. A cycle of 5,505 items with `:calls(14)` builds in 8,284 calls, and with lengths of 2,379 to 2,697 it takes 11,607. A thousand items build in 1,534 with `:calls(5)`, and in 1,667 with `:calls(6)`. You can see them first, in `plan.calls_to_build()`, before anything is combined.
+
+### A query's memory
+While it runs, `summary` takes about 24 bytes for each piece, whatever your type of item is, and besides the summaries that your function makes. `pieces`, or a range that wraps, can take twice that. A query has at most `max_calls() + 1` pieces, so the ceiling on calls bounds its memory, and a limit on storage doesn't count it.
+
+So the tightest limit on storage can need the most memory. 100 million one-byte items with `:stored(0)` build in about 100 MB, and one summary of them all takes the program to about 2.5 GB. With `:stored(1000)`, it takes 108 MB.
+
 ## What's proved
 These hold with any combining function, in a cycle or not, whenever the package returns an answer or a failure. A "call" is a call of your combining function.
 - A summary is what the range's items give under some way of bracketing them. So each is used once and in order, and no other is. For a range that wraps, those are the items from its start to the last, and on from the first.
@@ -154,7 +171,8 @@ The package always does return an answer or a failure, unless your function pani
 ### Where the proofs stop
 - The code is the same for every type of item, but the proofs are checked for a few: Int, Text, an optional, a tree and a record that holds a function, each with any combining function.
 - The proofs count the calls of `Operation.apply`, and proved.stet shows for one function that each calls it once, with the values in order. That nothing else calls your function is only tested.
-- `max_calls()` is only proved to be a ceiling. With lengths, the costliest query may take about half that many, so the plan with the lower ceiling isn't always the one that makes fewer calls.
+- `max_calls()` is only proved to be a ceiling, and it may be far above any query.
+- A query's memory is only measured.
 - Nothing checks that your function is associative. For the proofs, that includes its panics: if one way to group three values overflows, so does the other.
 
 `stet add` takes about half a minute, since it proves the planner's and the routes' guards again. It then reports 17 unproved guards. Those are in the generic code, and never_panics.stet proves for those few types that they can't fail. For your own type they're checked at run time, so that your release has nothing to prove. To have them proved too, write `must not panic` at the top of your main file. That covers your function as well.

@@ -19,7 +19,8 @@ import ./strategy { CountableCatalog, Strategy }
 pub type Limit =
   // No query combines more often than this. The plan is the smallest that's found.
   | calls(Size)
-  // No more results are stored than this, besides the items. The plan has the fewest calls found.
+  // No more results are stored than this, besides the items. The plan has the lowest ceiling on
+  // calls that's found.
   | stored(Size)
 
 // The lengths of range that you'll ask about, as in `Lengths.new(shortest: 60, longest: 1440)`.
@@ -190,10 +191,12 @@ pub fn Plan.longest(self) -> Int { @lengths.longest }
 // Exactly how many results will be stored, besides the items.
 pub fn Plan.stored(self) -> Int { @strategy.stored() }
 
-// No query makes more combining calls than this.
+// No query makes more combining calls than this. It's only a ceiling, and may be far above any
+// query.
 pub fn Plan.max_calls(self) -> Int { @strategy.max_calls() }
 
-// Exactly how many combining calls it takes to make the stored results.
+// Exactly how many combining calls it takes to make the stored results. A plan isn't chosen by
+// this, so lengths or a higher limit can raise it.
 pub fn Plan.calls_to_build(self) -> Int { @strategy.calls_to_build() }
 
 pub spec fn Plan.keeps_to(self, limit: Limit) -> Bool {

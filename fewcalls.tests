@@ -642,3 +642,30 @@ test "the costs compare in the same ways when the shortest is about half the ite
   shortest = size - below % (size * 2 / 3)
   check_costs(size, Lengths.new(shortest, shortest + spread), 4, is_cycle)
 }
+
+// The ceiling on calls, and the most that any query takes.
+fn ceiling_and_costliest(plan: Plan) -> (Int, Int) {
+  sums = plan.build(numbers(0, plan.size()), add)
+  var most = 0
+  for start in 0..plan.size() {
+    longest = min(plan.longest(), plan.size() - if plan.is_cycle() { 0 } else { start })
+    for length in plan.shortest()..=longest {
+      most = max(most, sums.pieces(start, start + length).size - 1)
+    }
+  }
+
+  (plan.max_calls(), most)
+}
+
+test "the ceiling is as far above the costliest query as README.md says" {
+  day = Lengths.new(shortest: 1440, longest: 1440)
+  expect ceiling_and_costliest(Plan.new(10_000, :stored(19), day)) == (954, 487)
+  expect ceiling_and_costliest(Plan.new(10_000, :stored(25), day)) == (742, 699)
+  expect ceiling_and_costliest(Plan.new(29, :stored(7), is_cycle: true)) == (21, 14)
+}
+
+test "lengths or a higher limit raise the calls to build as README.md says" {
+  cycles = [Lengths.all(), Lengths.new(2379, 2697)].map(it => Plan.new(5505, :calls(14), it, true))
+  expect cycles.map(plan => plan.calls_to_build()) == [8284, 11_607]
+  expect [5, 6].map(calls => Plan.new(1000, :calls(calls)).calls_to_build()) == [1534, 1667]
+}
