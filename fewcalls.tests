@@ -669,3 +669,68 @@ test "lengths or a higher limit raise the calls to build as README.md says" {
   expect cycles.map(plan => plan.calls_to_build()) == [8284, 11_607]
   expect [5, 6].map(calls => Plan.new(1000, :calls(calls)).calls_to_build()) == [1534, 1667]
 }
+
+fn planning_failure(size: Size, is_cycle: Bool) -> Text {
+  _ = Plan.new(size, :calls(0), is_cycle: is_cycle) catch problem { return "{problem}" }
+  "planned"
+}
+
+test "too many ranges to count fails with the number of items" {
+  expect planning_failure(4_294_967_297, is_cycle: false)
+    == "4294967297 items have too many ranges to store them all, so allow a call"
+  expect planning_failure(3_037_000_501, is_cycle: true)
+    == "3037000501 items have too many ranges to store them all, so allow a call"
+}
+
+// The results that a plan stores, its calls to build, and its ceiling on calls.
+fn costs(plan: Plan) -> (Int, Int, Int) { (plan.stored(), plan.calls_to_build(), plan.max_calls()) }
+
+fn listed(ranges: Ranges<Text>, start: Int, end: Int) -> List<Text> {
+  ranges.pieces(start, end).map(piece => "{piece.start}..{piece.end} {piece.summary}")
+}
+
+test "room for a ceiling of no calls comes before two results for each start" {
+  tight = letters(:stored(each(6, 17)), Lengths.new(shortest: 7))
+  expect costs(tight.plan) == (6, 8, 1)
+  expect listed(tight, 2, 10) == ["2..7 cdefg", "7..10 hij"]
+
+  roomy = letters(:stored(18), Lengths.new(shortest: 7))
+  expect (roomy.plan.stored(), roomy.plan.max_calls()) == (18, 0)
+  expect listed(roomy, 2, 10) == ["2..10 cdefghij"]
+}
+
+fn pair(left: Text, right: Text) -> Text { "({left},{right})" }
+
+test "a plan's bracketing doesn't change" {
+  digits = numbers(0, 10).map(number => "{number}")
+  long = Lengths.new(shortest: 7)
+  expect Ranges.new(digits, pair, :calls(1), long).summary(2, 10) == "((2,(((3,4),5),6)),((7,8),9))"
+  expect Ranges.new(digits, pair, :calls(0), long).summary(2, 10) == "(((2,(3,(4,5))),((6,7),8)),9)"
+
+  six = copy digits[..6]
+  expect Ranges.new(six, pair, :calls(1), is_cycle: true).summary(4, 9) == "((4,5),((0,1),2))"
+  expect Ranges.new(six, pair, :calls(0), is_cycle: true).summary(4, 9) == "(((4,(5,0)),1),2)"
+}
+
+test "with no calls, each whole lap of a cycle is one piece" {
+  ranges = Ranges<Text>.new(ten_letters, then, :calls(0), Lengths.new(shortest: 10), is_cycle: true)
+  expect costs(ranges.plan) == (34, 34, 0)
+  expect (ranges.summary(9, 19), ranges.summary(4, 14)) == ("jabcdefghi", "efghijabcd")
+  expect listed(ranges, 9, 19) == ["9..19 jabcdefghi"]
+  expect listed(ranges, 4, 14) == ["4..14 efghijabcd"]
+}
+
+test "a cycle with a shortest above its number of items stores nothing, and refuses every range" {
+  ranges = Ranges<Text>.new(ten_letters, then, :calls(0), Lengths.new(shortest: 11), is_cycle: true)
+  expect ranges.plan.stored() == 0
+  expect refusal(ranges, 3, 13) == "the range 3..13 is too short: the plan's shortest is 11"
+  expect refusal(ranges, 3, 14) == "the range 3..14 is too long: the plan's longest is 10"
+  expect refusal(ranges, 10, 21) == "the range 10..21 isn't inside 0..10"
+}
+
+test "a window of 999,000 in a million items needs 2,000 results for one call" {
+  window = Lengths.new(shortest: 999_000, longest: 999_000)
+  expect costs(Plan.new(1_000_000, :stored(2000), window)) == (2000, 999_998, 1)
+  expect Plan.new(1_000_000, :stored(1999), window).max_calls() == 1107
+  expect Plan.new(1_000_000, :calls(0), window).stored() == 1_000_999
+}
