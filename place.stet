@@ -33,6 +33,14 @@ pub fn Place.position(self, point: Int) -> Int {
   @origin + point * @scale
 }
 
+// The slot of one of the row's units. If the row comes round again after a lap of units, this one
+// may be on the second. A lap of 0 changes nothing.
+pub inline fn Place.slot(self, unit: Int, lap: Size) -> Int {
+  require 0 <= unit <= 2 * max_size and 0 <= @units <= max_size
+
+  @units + if unit < lap { unit } else { unit - lap }
+}
+
 pub fn Place.head(self, level: Level) -> Place {
   require @fits(level.units())
   claim result.row() == @row().head(level)
@@ -91,6 +99,11 @@ pub spec data Span { start: Int, end: Int }
 // The items between two of the row's points.
 pub spec fn Row.span(self, start: Int, end: Int) -> Span {
   Span { start: @position(start), end: @position(end) }
+}
+
+// The same, but numbered as on the first lap if it starts on the second.
+pub spec fn Row.lapped_span(self, start: Int, end: Int, lap: Int) -> Span {
+  if start < lap { @span(start, end) } else { @span(start - lap, end - lap) }
 }
 
 pub spec fn Row.of_items(size: Int) -> Row { Row { origin: 0, scale: 1, units: 0, results: size } }

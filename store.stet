@@ -153,10 +153,11 @@ fn Store.add_across_seam(edit self, size: Size, longest: Size) {
     // The first of the last length's results has just one item past the seam.
     previous = if length == 2 { 0 } else { @values.size - (length - 2) }
     start = size + 1 - length
-    @add_pair(
-      Leg { start, end: start + 1, slot: start },
-      Leg { start: start + 1, end: size + 1, slot: previous },
-    )
+    prove if is_ready and length > 2 {
+      @has(Leg { start: start + 1, end: size + 1, slot: previous })
+    }
+
+    @add(start, previous)
     for item in 1..length - 1 {
       spec added = shorter + item
 
@@ -164,11 +165,12 @@ fn Store.add_across_seam(edit self, size: Size, longest: Size) {
       invariant @extends(old self)
       invariant if is_ready { @has_across_seam(size, first, length, size + item + 1) }
 
-      at = size + item
-      @add_pair(
-        Leg { start: start + item, end: at, slot: previous + item - 1 },
-        Leg { start: at, end: at + 1, slot: item },
-      )
+      shorter_slot = previous + item - 1
+      prove if is_ready {
+        @has(Leg { start: start + item, end: size + item, slot: shorter_slot })
+      }
+
+      @add(shorter_slot, item)
     }
   }
 }
@@ -210,30 +212,34 @@ fn Store.add_step(edit self, catalog: Catalog, divider: Size) {
   (size, step) = (catalog.size, catalog.step())
   (first, point) = (divider * step, (divider + 1) * step)
   starts = min(step, catalog.starts() - first)
+  items = Place.of_items(size)
   leftward = @values.size
-  @grow_leftward(Leg.of_item(point - 1, size), step - 1)
+  @add_leftward_run(items, point, step - 1, lap: size)
   rightward = @values.size
-  @grow_rightward(Leg.of_item(point, size), starts - 1)
+  @add_rightward_run(items, point, starts - 1, lap: size)
   for start in first..first + starts {
     spec added = catalog.first_slot(divider + 1, start) - first_slot
 
     invariant @values.size >= rightward + starts - 1
     invariant @values.size == old @values.size + added and Operation.apply.calls.size == added
     invariant @extends(old self)
-    invariant if is_ready { @has_grown_leftward(point - 1, point, step - 1, leftward) }
     invariant if is_ready {
-      @has_grown_rightward(point, point + 1, starts - 1, rightward)
+      @has_leftward_run(items.row(), point, step - 1, 1, size, leftward)
+    }
+
+    invariant if is_ready {
+      @has_rightward_run(items.row(), point, starts - 1, 1, size, rightward)
     }
 
     invariant if is_ready { @has_catalog(catalog, start) }
 
-    end = start + step + 1
+    shortest = step + 1
     prove start / step == divider
-    @add_pair(Leg.of_run(start, point, leftward, size), Leg.of_run(point, end, rightward, size))
-    @grow_rightward(
-      Leg { start, end, slot: @values.size - 1 },
-      catalog.longest_from(start) - step - 1,
-    )
+    left = Leg.of_run(start, point, leftward, size)
+    right = Leg.of_run(point, start + shortest, rightward, size)
+    @add(left.slot, right.slot)
+    longer = catalog.longest_from(start) - shortest
+    @add_rightward_run(items, start, longer, begun: shortest, lap: size)
   }
 }
 
@@ -247,90 +253,11 @@ fn Store.add_pivot(edit self, pivot: Pivot) {
     }
   }
 
-  core = Leg { start: pivot.core_start(), end: pivot.point(), slot: @values.size }
-  proof if @has_items() {
-    @units_join(Row.of_items(pivot.size), pivot.size, core.start, core.end)
-  }
-
-  @add_fold(core.start, core.end - 1)
-  @grow_leftward(core, core.start)
-  @grow_rightward(Leg.of_item(core.end, pivot.size), pivot.rightward())
-}
-
-// Adds this many results that end where a leg does, each an item longer than the last.
-fn Store.grow_leftward(edit self, from: Leg, count: Size) {
-  require 0 <= from.slot < @values.size and count <= from.start <= 2 * @item_count
-  spec is_ready = (old self).has_items()
-    and (old self).supplies(from)
-    and ((old self).is_cycle or from.start <= (old self).item_count)
-  claim @values.size == old @values.size + count
-  claim Operation.apply.calls.size == count
-  claim if is_ready {
-    @has_grown_leftward(from.start, from.end, count, old @values.size)
-  }
-
-  var shorter = from
-  for done in 0..count {
-    // The latest result has gained an item on each pass.
-    invariant shorter.start == from.start - done and shorter.end == from.end
-    invariant @extends(old self)
-    invariant if is_ready { @supplies(shorter) }
-    invariant if is_ready {
-      @has_grown_leftward(from.start, from.end, done, old @values.size)
-    }
-
-    @add_pair(Leg.of_item(shorter.start - 1, @item_count), shorter)
-    shorter = Leg { start: shorter.start - 1, end: from.end, slot: @values.size - 1 }
-  }
-}
-
-// Adds this many results that start where a leg does, each an item longer than the last.
-fn Store.grow_rightward(edit self, from: Leg, count: Size) {
-  require 0 <= from.slot < @values.size and 0 <= from.end <= 2 * @item_count - count
-  spec is_ready = (old self).has_items()
-    and (old self).supplies(from)
-    and ((old self).is_cycle or from.end + count <= (old self).item_count)
-  claim @values.size == old @values.size + count
-  claim Operation.apply.calls.size == count
-  claim if is_ready {
-    @has_grown_rightward(from.start, from.end, count, old @values.size)
-  }
-
-  var shorter = from
-  for done in 0..count {
-    invariant shorter.start == from.start and shorter.end == from.end + done
-    invariant @extends(old self)
-    invariant if is_ready { @supplies(shorter) }
-    invariant if is_ready {
-      @has_grown_rightward(from.start, from.end, done, old @values.size)
-    }
-
-    @add_pair(shorter, Leg.of_item(shorter.end, @item_count))
-    shorter = Leg { start: from.start, end: shorter.end + 1, slot: @values.size - 1 }
-  }
-}
-
-// Adds the result of combining two legs' values. Unlike `add`, it lets one be on the second lap.
-fn Store.add_pair(edit self, left: Leg, right: Leg) {
-  require 0 <= left.slot < @values.size and 0 <= right.slot < @values.size
-  spec meets = left.end == right.start and (old self).supplies(left) and (old self).supplies(right)
-  spec span = if meets { some(Span { start: left.start, end: right.end }) } else { none }
-  claim @spans == old @spans + [span]
-  claim Operation.apply.calls.size == 1
-
-  proof @supplies_group(left)
-  proof @supplies_group(right)
-  proof @operation.groups_join(
-    @values[left.slot],
-    @values[right.slot],
-    @positions(),
-    left.start,
-    left.end,
-    right.end,
-  )
-  spans: ProofOnly<List<Span?>> = proof_only(@spans + [span])
-  @values.push(@operation.apply(@values[left.slot], @values[right.slot]))
-  @spans = spans
+  (items, start, point) = (Place.of_items(pivot.size), pivot.core_start(), pivot.point())
+  proof if @has_items() { @units_join(items.row(), pivot.size, start, point) }
+  @add_fold(start, point - 1)
+  @add_leftward_run(items, point, start, begun: point - start)
+  if point < pivot.size { @add_rightward_run(items, point, pivot.rightward()) }
 }
 
 // Whether the slots of a row's units have been filled.
@@ -440,42 +367,73 @@ fn Store.add_runs(edit self, level: Level, place: Place) {
   }
 }
 
-// Adds this many results that end at a point, each a unit longer than the last.
-fn Store.add_leftward_run(edit self, place: Place, end: Int, count: Size) {
-  require count < end and 0 <= place.units <= @values.size - end
+// Adds this many results that end at one of a row's points, each a unit longer than the last.
+//
+// A run grows from the unit next to its point, or from the latest result if that has `begun` it
+// with more units. To let a run of items go on to a cycle's second lap, give their number as `lap`.
+fn Store.add_leftward_run(
+  edit self,
+  place: Place,
+  end: Int,
+  count: Size,
+  begun: Length = 1,
+  lap: Size = 0,
+) {
+  require begun <= end - count and 0 <= place.units <= @values.size - max(end - lap, lap)
   spec row = place.row()
-  spec is_ready = (old self).has_units(row, end)
+  spec is_ready = (old self).has_units_up_to(row, end, lap)
+    and (begun == 1 or (old self).has_latest(row.lapped_span(end - begun, end, lap)))
   claim @values.size == old @values.size + count
   claim Operation.apply.calls.size == count
-  claim if is_ready { @has_leftward_run(row, end, count, old @values.size) }
+  claim if is_ready {
+    @has_leftward_run(row, end, count, begun, lap, old @values.size)
+  }
 
-  var shorter = place.units + end - 1
-  for done in 0..count {
+  var shorter = if begun == 1 { place.slot(end - 1, lap) } else { @values.size - 1 }
+  for unit in reverse end - begun - count..end - begun {
+    spec done = end - begun - unit
+
     invariant @extends(old self)
-    invariant if is_ready { @has_span(shorter, row.span(end - 1 - done, end)) }
-    invariant if is_ready { @has_leftward_run(row, end, done, old @values.size) }
+    invariant if is_ready { @has_span(shorter, row.lapped_span(unit, end, lap)) }
+    invariant if is_ready {
+      @has_leftward_run(row, end, done, begun, lap, old @values.size)
+    }
 
-    @add(place.units + end - 2 - done, shorter)
+    @add(place.slot(unit, lap), shorter)
     shorter = @values.size - 1
   }
 }
 
-// Adds this many results that start at a point, each a unit longer than the last.
-fn Store.add_rightward_run(edit self, place: Place, start: Int, count: Size) {
-  require start >= 0 and 0 <= place.units < @values.size - start - count
+// The same, for results that start at a point.
+fn Store.add_rightward_run(
+  edit self,
+  place: Place,
+  start: Int,
+  count: Size,
+  begun: Length = 1,
+  lap: Size = 0,
+) {
+  require start >= 0 and 0 <= place.units <= @values.size - max(start + begun + count - lap, lap)
   spec row = place.row()
-  spec is_ready = (old self).has_units(row, start + count + 1)
+  spec is_ready = (old self).has_units_up_to(row, start + begun + count, lap)
+    and (begun == 1 or (old self).has_latest(row.lapped_span(start, start + begun, lap)))
   claim @values.size == old @values.size + count
   claim Operation.apply.calls.size == count
-  claim if is_ready { @has_rightward_run(row, start, count, old @values.size) }
+  claim if is_ready {
+    @has_rightward_run(row, start, count, begun, lap, old @values.size)
+  }
 
-  var shorter = place.units + start
-  for done in 0..count {
+  var shorter = if begun == 1 { place.slot(start, lap) } else { @values.size - 1 }
+  for unit in start + begun..start + begun + count {
+    spec done = unit - start - begun
+
     invariant @extends(old self)
-    invariant if is_ready { @has_span(shorter, row.span(start, start + 1 + done)) }
-    invariant if is_ready { @has_rightward_run(row, start, done, old @values.size) }
+    invariant if is_ready { @has_span(shorter, row.lapped_span(start, unit, lap)) }
+    invariant if is_ready {
+      @has_rightward_run(row, start, done, begun, lap, old @values.size)
+    }
 
-    @add(shorter, place.units + start + 1 + done)
+    @add(shorter, place.slot(unit, lap))
     shorter = @values.size - 1
   }
 }
@@ -532,13 +490,14 @@ fn Store.add_fold(edit self, first: Int, last: Int) {
   claim @spans == old @spans + [span]
   claim Operation.apply.calls.size == last - first
 
-  proof @joins(@values[first], @spans[first], first + 1)
+  proof @meet_groups(@values[first], @spans[first], @values[first + 1], @spans[first + 1])
   var total = @operation.apply(@values[first], @values[first + 1])
   for slot in first + 2..last + 1 {
     invariant if joined(@spans, first, slot - 1) is some(so_far) {
       @groups(total, so_far.start, so_far.end)
     }
 
+    proof @meet_groups(total, joined(@spans, first, slot - 1), @values[slot], @spans[slot])
     total = @operation.apply(total, @values[slot])
   }
 
@@ -547,14 +506,15 @@ fn Store.add_fold(edit self, first: Int, last: Int) {
   @spans = spans
 }
 
-// Adds the result of combining the values in two slots.
+// Adds the result of combining the values in two slots. In a cycle, the first may end at or beyond
+// the seam, and the second then stands for its items on the second lap.
 fn Store.add(edit self, left: Int, right: Int) {
   require 0 <= left < @values.size and 0 <= right < @values.size
-  spec span = meet((old @spans)[left], (old @spans)[right])
+  spec span = (old self).span_of_pair(left, right)
   claim @spans == old @spans + [span]
   claim Operation.apply.calls.size == 1
 
-  proof @joins(@values[left], @spans[left], right)
+  proof @pair_groups(left, right)
   spans: ProofOnly<List<Span?>> = proof_only(@spans + [span])
   @values.push(@operation.apply(@values[left], @values[right]))
   @spans = spans

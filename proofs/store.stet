@@ -53,12 +53,45 @@ spec fn Store.has_blocks(self, level: Level, row: Row, blocks: Int) -> Bool {
   }
 }
 
-spec fn Store.has_leftward_run(self, row: Row, end: Int, count: Int, first: Int) -> Bool {
-  every slot in first..first + count { @has_span(slot, row.span(end - 2 - (slot - first), end)) }
+// The row's units are here up to this point. With a lap, the row is the items, and in a cycle the
+// point may be on their second lap.
+spec fn Store.has_units_up_to(self, row: Row, point: Int, lap: Int) -> Bool {
+  if lap == 0 { return @has_units(row, point) }
+  lap == @item_count
+    and row == Row.of_items(lap)
+    and @has_items()
+    and point <= if @is_cycle { 2 * lap } else { lap }
 }
 
-spec fn Store.has_rightward_run(self, row: Row, start: Int, count: Int, first: Int) -> Bool {
-  every slot in first..first + count { @has_span(slot, row.span(start, start + 2 + slot - first)) }
+spec fn Store.has_latest(self, span: Span) -> Bool { @has_span(@values.size - 1, span) }
+
+// A run's results are here, from the slot `first` on.
+spec fn Store.has_leftward_run(
+  self,
+  row: Row,
+  end: Int,
+  count: Int,
+  begun: Int,
+  lap: Int,
+  first: Int,
+) -> Bool {
+  every slot in first..first + count {
+    @has_span(slot, row.lapped_span(end - begun - 1 - (slot - first), end, lap))
+  }
+}
+
+spec fn Store.has_rightward_run(
+  self,
+  row: Row,
+  start: Int,
+  count: Int,
+  begun: Int,
+  lap: Int,
+  first: Int,
+) -> Bool {
+  every slot in first..first + count {
+    @has_span(slot, row.lapped_span(start, start + begun + 1 + slot - first, lap))
+  }
 }
 
 // The runs of the level's first few dividers are here.
@@ -81,6 +114,21 @@ spec fn Store.has_longest_runs(self, level: Level, row: Row, blocks: Int) -> Boo
 spec fn meet(left: Span?, right: Span?) -> Span? {
   if left is some(a) and right is some(b) and a.end == b.start {
     return Span { start: a.start, end: b.end }
+  }
+
+  none
+}
+
+// The range that the values in two slots make together, with the second on whichever lap it takes.
+spec fn Store.span_of_pair(self, left: Int, right: Int) -> Span? {
+  require 0 <= left < @spans.size and 0 <= right < @spans.size
+
+  meet(@spans[left], @spans[right]) else meet(@spans[left], @on_second_lap(@spans[right]))
+}
+
+spec fn Store.on_second_lap(self, span: Span?) -> Span? {
+  if @is_cycle and span is some(first) and first.end <= @item_count {
+    return Span { start: first.start + @item_count, end: first.end + @item_count }
   }
 
   none
@@ -120,19 +168,6 @@ spec fn Store.has_across_seam(self, size: Int, first: Int, length: Int, end: Int
 
 spec fn Store.has_items(self) -> Bool { @has_units(Row.of_items(@item_count), @item_count) }
 
-// The first few results that add items to the left of start..end are here, from this slot on.
-spec fn Store.has_grown_leftward(self, start: Int, end: Int, count: Int, first: Int) -> Bool {
-  every slot in first..first + count {
-    @has_span(slot, Span { start: start - 1 - (slot - first), end })
-  }
-}
-
-spec fn Store.has_grown_rightward(self, start: Int, end: Int, count: Int, first: Int) -> Bool {
-  every slot in first..first + count {
-    @has_span(slot, Span { start, end: end + 1 + slot - first })
-  }
-}
-
 // The catalog's ranges that start before this position are here.
 spec fn Store.has_catalog(self, catalog: Catalog, position: Int) -> Bool {
   every leg: Leg {
@@ -140,19 +175,35 @@ spec fn Store.has_catalog(self, catalog: Catalog, position: Int) -> Bool {
   }
 }
 
-// Combining a value with the one in a slot gives a grouping of both their spans, if those meet.
-proof fn Store.joins(self, left: T, span: Span?, slot: Int) {
-  claim if span is some(first)
+// The groupings of two spans that meet combine into a grouping of both.
+proof fn Store.meet_groups(self, left: T, left_span: Span?, right: T, right_span: Span?) {
+  claim if left_span is some(first)
       and @groups(left, first.start, first.end)
-      and 0 <= slot < @spans.size {
-    if meet(span, @spans[slot]) is some(both)
-        and @operation.combined(left, @values[slot]) is some(value) {
+      and right_span is some(second)
+      and @groups(right, second.start, second.end) {
+    if meet(left_span, right_span) is some(both)
+        and @operation.combined(left, right) is some(value) {
       @groups(value, both.start, both.end)
     }
   }
 
-  if span is some(first) and 0 <= slot < @spans.size and @spans[slot] is some(second) {
-    @operation.groups_join(left, @values[slot], @positions(), first.start, first.end, second.end)
+  if left_span is some(first) and right_span is some(second) {
+    @operation.groups_join(left, right, @positions(), first.start, first.end, second.end)
+  }
+}
+
+// The same, for the values in two slots.
+proof fn Store.pair_groups(self, left: Int, right: Int) {
+  require 0 <= left < @spans.size and 0 <= right < @spans.size
+  claim if @span_of_pair(left, right) is some(both)
+      and @operation.combined(@values[left], @values[right]) is some(value) {
+    @groups(value, both.start, both.end)
+  }
+
+  @meet_groups(@values[left], @spans[left], @values[right], @spans[right])
+  if @spans[right] is some(span) {
+    @operation.groups_again(@values[right], @items(), span.start, span.end)
+    @meet_groups(@values[left], @spans[left], @values[right], @on_second_lap(span))
   }
 }
 
