@@ -87,10 +87,8 @@ pub fn Scheme.route_across(self, start: Int, end: Int) -> List<Leg> {
   match @seam {
     :open | :split => split_route(@layout, start, end)
     :runs => {
-      (before, after) = (size - start, end - size)
-      left = if before == 1 { start } else { results + before - 2 }
-      right = if after == 1 { 0 } else { results + @lengths.longest - 2 + after - 2 }
-      [Leg { start, end: size, slot: left }, Leg { start: size, end, slot: right }]
+      rightward = results + @lengths.longest - 2
+      [Leg.of_run(start, size, results, size), Leg.of_run(size, end, rightward, size)]
     }
     :every_range => {
       shorter = Int(Seam.every_range.results(end - start - 1))
