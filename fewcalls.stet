@@ -374,9 +374,12 @@ fn Ranges.legs(self, start: Int, end: Int) -> List<Leg> fails BadRange {
     every leg in result { @store.supplies(leg) }
   }
 
-  if not (0 <= start < end <= @plan.size()) { return @wrapping_legs(start, end) }
-  @plan.check_length(start, end)
+  @plan.check_range(start, end)
+
+  // A method of Strategy would have to test the range again, which costs a query up to a tenth more
+  // instructions.
   legs = match @plan.strategy {
+    :scheme(scheme) if end > scheme.size() => scheme.route_across(start, end)
     :scheme(scheme) => route(scheme.layout, start, end)
     :catalog(catalog) => [catalog.leg(start, end)]
     :pivot(pivot) => pivot.route(start, end)
@@ -386,22 +389,11 @@ fn Ranges.legs(self, start: Int, end: Int) -> List<Leg> fails BadRange {
   legs
 }
 
-// A range that isn't inside the items has to start inside a cycle.
-fn Ranges.wrapping_legs(self, start: Int, end: Int) -> List<Leg> fails BadRange {
-  size = @plan.size()
-  if not (@plan.is_cycle() and 0 <= start < size < end) { fail BadRange { start, end, size } }
-  @plan.check_length(start, end)
-  match @plan.strategy {
-    :scheme(scheme) => scheme.route_across(start, end)
-    :catalog(catalog) => [catalog.leg(start, end)]
-    :pivot(_) => never
-  }
-}
-
-fn Plan.check_length(self, start: Int, end: Int) fails BadRange {
-  require 0 <= start < end
-
+// Refuses a range that's empty, backward or outside the items, or else one of an unplanned length.
+fn Plan.check_range(self, start: Int, end: Int) fails BadRange {
   size = @size()
+  is_inside = 0 <= start < end and (end <= size or (@is_cycle() and start < size))
+  if not is_inside { fail BadRange { start, end, size } }
   if end - start < @shortest() { fail BadRange { start, end, size, missed: @shortest() } }
   if end - start > @longest() { fail BadRange { start, end, size, missed: @longest() } }
 }
