@@ -6,15 +6,14 @@
 
 pub module
 
-import ./catalog { Catalog }
+import ./choice { cheapest_strategy }
 import ./lengths as range_lengths
 import ./operation { Operation }
-import ./pivot { Pivot }
-import ./planner { Planner, halvings }
+import ./planner { halvings }
 import ./route { Leg, covers, covers_few, route }
-import ./scheme { Scheme, all_long_ranges }
+import ./scheme { all_long_ranges }
 import ./store { Store, laps }
-import ./strategy { CountableCatalog, Strategy }
+import ./strategy { Strategy }
 
 pub type Limit =
   // No query combines more often than this. The plan is the smallest that's found.
@@ -104,61 +103,6 @@ pub fn Plan.new(
   proof lengths.within(size).counts_ranges(size, size, is_cycle)
   strategy = cheapest_strategy(size, limit, lengths, is_cycle) else fail TooManyResults { size }
   Plan { strategy, lengths: lengths.within(size) }
-}
-
-// Each strategy is tried under every limit that it keeps to, so more calls never store more.
-fn cheapest_strategy(size: Size, limit: Limit, lengths: Lengths, is_cycle: Bool) -> Strategy? {
-  var best = Strategy.scheme(try cheapest_scheme(size, limit, lengths, is_cycle))
-  if Catalog.new(size, lengths, is_cycle) is some(any_catalog)
-      and CountableCatalog.of(any_catalog) is some(catalog) {
-    best = cheaper(best, :catalog(catalog), limit)
-  }
-
-  if not is_cycle and Pivot.new(size, lengths) is some(pivot) {
-    best = cheaper(best, :pivot(pivot), limit)
-  }
-
-  best
-}
-
-// Keeps the best so far, unless the other is within the limit too, and costs less.
-fn cheaper(take best: Strategy, take other: Strategy, limit: Limit) -> Strategy {
-  is_cheaper = match limit {
-    :calls(calls) => other.max_calls() <= calls and other.stored() < best.stored()
-    :stored(stored) => other.stored() <= stored
-      and (other.max_calls(), other.stored()) < (best.max_calls(), best.stored())
-  }
-
-  if is_cheaper { other } else { best }
-}
-
-// The search for some lengths skips cuts that the one for all lengths tries. A scheme for all of
-// them would do too, so comparing the two is what keeps lengths from ever costing more.
-fn cheapest_scheme(size: Size, limit: Limit, lengths: Lengths, is_cycle: Bool) -> Scheme? {
-  if lengths.shortest == 1 and lengths.longest >= size {
-    return find_scheme(size, limit, Lengths.all(), is_cycle)
-  }
-
-  narrow = try find_scheme(size, limit, lengths, is_cycle)
-  if cost(narrow, limit) == 0 { return narrow }
-  whole = find_scheme(size, limit, Lengths.all(), is_cycle) else return narrow
-  if cost(whole, limit) < cost(narrow, limit) { whole } else { narrow }
-}
-
-// What's kept low under each kind of limit.
-fn cost(scheme: Scheme, limit: Limit) -> Int {
-  match limit {
-    :calls(_) => scheme.stored()
-    :stored(_) => max(scheme.max_pieces(), 1) - 1
-  }
-}
-
-fn find_scheme(size: Size, limit: Limit, lengths: Lengths, is_cycle: Bool) -> Scheme? {
-  var planner = Planner.new()
-  match limit {
-    :calls(calls) => planner.smallest_scheme(size, lengths, is_cycle, min(calls + 1, size))
-    :stored(stored) => planner.fewest_pieces(size, lengths, is_cycle, stored)
-  }
 }
 
 // No calls are allowed, and there's a range to ask about, but the ranges of two items up to the
