@@ -31,16 +31,6 @@ pub type Plan { strategy: Strategy, lengths: Lengths }
   claim @strategy.lengths().shortest <= @lengths.shortest
     and @lengths.longest <= @strategy.lengths().longest
 
-// With no calls, the ranges of two items up to the longest have to be few enough for an Int to
-// count, whatever the shortest is. Over 2^32 items may have too many.
-pub data TooManyResults { size: Size }
-
-TooManyResults is Shown {
-  fn text(self) -> Text {
-    "{@size} items have too many ranges to store them all, so allow a call"
-  }
-}
-
 // Plans for ranges of these lengths, and no others. In a cycle, a range may run past the last item
 // and on from the first.
 pub fn Plan.new(
@@ -105,21 +95,6 @@ pub fn Plan.new(
   Plan { strategy, lengths: lengths.within(size) }
 }
 
-// No calls are allowed, and there's a range to ask about, but the ranges of two items up to the
-// longest are more than an Int can count.
-pub spec fn cannot_plan(size: Size, limit: Limit, lengths: Lengths, is_cycle: Bool) -> Bool {
-  limit == :calls(0)
-    and lengths.shortest <= min(lengths.longest, size)
-    and all_long_ranges(size, lengths.longest, is_cycle) > Int.max_value()
-}
-
-// The same, with no cycle.
-pub spec fn has_too_many_results(size: Size, limit: Limit, lengths: Lengths) -> Bool {
-  claim if lengths == Lengths.all() { result == (limit == :calls(0) and size > 1 << 32) }
-
-  cannot_plan(size, limit, lengths, is_cycle: false)
-}
-
 // The number of items.
 pub fn Plan.size(self) -> Size { @strategy.size() }
 
@@ -143,31 +118,10 @@ pub fn Plan.max_calls(self) -> Int { @strategy.max_calls() }
 // this, so lengths or a higher limit can raise it.
 pub fn Plan.calls_to_build(self) -> Int { @strategy.calls_to_build() }
 
-pub spec fn Plan.keeps_to(self, limit: Limit) -> Bool {
-  match limit {
-    :calls(calls) => @max_calls() <= calls
-    :stored(stored) => @stored() <= stored
-  }
-}
-
-// The range is inside the items, or starts inside a cycle, and its length is one that was planned
-// for.
-pub spec fn Plan.allows(self, start: Int, end: Int) -> Bool {
-  0 <= start < end
-    and (if @is_cycle() { start < @size() } else { end <= @size() })
-    and @shortest() <= end - start <= @longest()
-}
-
 pub type Ranges<T: Owned + Copy> { pub readonly plan: Plan, store: Store<T> }
   // The plan's count of stored results is exact.
   claim @store.values.size == @plan.size() + @plan.stored()
   claim @store.item_count == @plan.size() and @store.holds(@plan.strategy)
-
-pub data WrongSize { planned: Size, given: Size }
-
-WrongSize is Shown {
-  fn text(self) -> Text { "the plan is for {@planned} items, but there are {@given}" }
-}
 
 // Plans and builds in one step. To see the cost first, use Plan.new and then Plan.build.
 pub fn Ranges.new(
@@ -206,43 +160,7 @@ pub fn Plan.build<T: Owned + Copy>(
   Ranges.of(self, items, combine)
 }
 
-fn Ranges.of(take plan: Plan, take items: List<T>, take combine: fn(T, T) -> T) -> Ranges<T> {
-  require items.size == plan.size()
-
-  store = Store.new(plan.strategy, items, Operation.new(combine))
-  Ranges { plan, store }
-}
-
 pub fn Ranges.items(self) -> [T] { @store.items() }
-
-// A range has to have at least one item, since there may be no identity to summarize none by.
-pub data BadRange {
-  start: Int,
-  end: Int,
-  size: Size,           // This is the number of items.
-  missed: Int? = none,  // This is the length that `missed_length` returns.
-} where missed is none or 0 <= start < end
-
-// The plan's shortest if the range is too short, or its longest if the range is too long.
-pub fn BadRange.missed_length(self) -> Int? { @missed }
-
-BadRange is Shown {
-  fn text(self) -> Text {
-    if @missed_length() is some(length) {
-      (fault, bound) = if @end - @start < length {
-        ("short", "shortest")
-      } else {
-        ("long", "longest")
-      }
-
-      "the range {@start}..{@end} is too {fault}: the plan's {bound} is {length}"
-    } else if @start >= @end {
-      "the range {@start}..{@end} has no items"
-    } else {
-      "the range {@start}..{@end} isn't inside 0..{@size}"
-    }
-  }
-}
 
 // Returns what combining the items in start..end from left to right would. The range includes start
 // but not end. In a cycle of n items, position n is the first item again.
@@ -305,6 +223,58 @@ pub fn Ranges.pieces(self, start: Int, end: Int) -> List<Piece<T>> fails BadRang
   pieces
 }
 
+// With no calls, the ranges of two items up to the longest have to be few enough for an Int to
+// count, whatever the shortest is. Over 2^32 items may have too many.
+pub data TooManyResults { size: Size }
+
+TooManyResults is Shown {
+  fn text(self) -> Text {
+    "{@size} items have too many ranges to store them all, so allow a call"
+  }
+}
+
+pub data WrongSize { planned: Size, given: Size }
+
+WrongSize is Shown {
+  fn text(self) -> Text { "the plan is for {@planned} items, but there are {@given}" }
+}
+
+// A range has to have at least one item, since there may be no identity to summarize none by.
+pub data BadRange {
+  start: Int,
+  end: Int,
+  size: Size,           // This is the number of items.
+  missed: Int? = none,  // This is the length that `missed_length` returns.
+} where missed is none or 0 <= start < end
+
+// The plan's shortest if the range is too short, or its longest if the range is too long.
+pub fn BadRange.missed_length(self) -> Int? { @missed }
+
+BadRange is Shown {
+  fn text(self) -> Text {
+    if @missed_length() is some(length) {
+      (fault, bound) = if @end - @start < length {
+        ("short", "shortest")
+      } else {
+        ("long", "longest")
+      }
+
+      "the range {@start}..{@end} is too {fault}: the plan's {bound} is {length}"
+    } else if @start >= @end {
+      "the range {@start}..{@end} has no items"
+    } else {
+      "the range {@start}..{@end} isn't inside 0..{@size}"
+    }
+  }
+}
+
+fn Ranges.of(take plan: Plan, take items: List<T>, take combine: fn(T, T) -> T) -> Ranges<T> {
+  require items.size == plan.size()
+
+  store = Store.new(plan.strategy, items, Operation.new(combine))
+  Ranges { plan, store }
+}
+
 fn Ranges.legs(self, start: Int, end: Int) -> List<Leg> fails BadRange {
   claim if succeeds {
     result.size > 0 and every leg in result { 0 <= leg.slot < @store.values.size }
@@ -340,6 +310,38 @@ fn Plan.check_range(self, start: Int, end: Int) fails BadRange {
   if not is_inside { fail BadRange { start, end, size } }
   if end - start < @shortest() { fail BadRange { start, end, size, missed: @shortest() } }
   if end - start > @longest() { fail BadRange { start, end, size, missed: @longest() } }
+}
+
+// The claims are written in these terms, and yours can use the public ones too.
+
+// No calls are allowed, and there's a range to ask about, but the ranges of two items up to the
+// longest are more than an Int can count.
+pub spec fn cannot_plan(size: Size, limit: Limit, lengths: Lengths, is_cycle: Bool) -> Bool {
+  limit == :calls(0)
+    and lengths.shortest <= min(lengths.longest, size)
+    and all_long_ranges(size, lengths.longest, is_cycle) > Int.max_value()
+}
+
+// The same, with no cycle.
+pub spec fn has_too_many_results(size: Size, limit: Limit, lengths: Lengths) -> Bool {
+  claim if lengths == Lengths.all() { result == (limit == :calls(0) and size > 1 << 32) }
+
+  cannot_plan(size, limit, lengths, is_cycle: false)
+}
+
+pub spec fn Plan.keeps_to(self, limit: Limit) -> Bool {
+  match limit {
+    :calls(calls) => @max_calls() <= calls
+    :stored(stored) => @stored() <= stored
+  }
+}
+
+// The range is inside the items, or starts inside a cycle, and its length is one that was planned
+// for.
+pub spec fn Plan.allows(self, start: Int, end: Int) -> Bool {
+  0 <= start < end
+    and (if @is_cycle() { start < @size() } else { end <= @size() })
+    and @shortest() <= end - start <= @longest()
 }
 
 // Whatever the combining function is, the value is what the items in start..end give under some way
