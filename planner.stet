@@ -23,31 +23,8 @@ data Cut { blocks: Size, block_size: Size, has_runs: Bool } where blocks >= 1
 
 pub fn Planner.new() -> Planner { Planner {} }
 
-// Returns none if there are ranges but no pieces, or if the results would be too many to count.
-pub fn Planner.smallest(
-  edit self,
-  size: Size,
-  lengths: Lengths,
-  max_pieces: Size,
-) -> Frozen<Layout>? {
-  claim if result is some(layout) { answers(layout, size, lengths, max_pieces) }
-  claim if result is some(layout) and max_pieces >= min(2, bare_pieces(size, lengths)) {
-    suits(layout, size, lengths, max_pieces)
-  }
-
-  claim if result is some(layout) and max_pieces == 1 {
-    layout.stored <= long_ranges(size, lengths.longest)
-  }
-
-  claim if result is some(layout) { layout.calls_to_build <= layout.stored + size }
-  claim (result is none) == is_impossible(size, lengths, max_pieces, is_cycle: false)
-  claim terminates
-
-  @smallest_within(size, lengths, max_pieces, max_height)
-}
-
-// The same, with a seam. A cycle either stores the seam's runs, or gives each side of the seam half
-// of the pieces.
+// Finds the smallest layout, and gives it a seam. A cycle either stores the seam's runs, or gives
+// each side of the seam half of the pieces.
 pub fn Planner.smallest_scheme(
   edit self,
   size: Size,
@@ -116,14 +93,16 @@ pub fn Planner.fewest_pieces(
   best
 }
 
-// From here on, `levels` is how many more levels there's room for. A row's parts are half its size
-// at most, so that never runs out.
-fn Planner.smallest_within(
+// Returns none if there are ranges but no pieces, or if the results would be too many to count.
+//
+// `levels` is how many more levels there's room for. A row's parts are half its size at most, so
+// that never runs out.
+fn Planner.smallest(
   edit self,
   size: Size,
   lengths: Lengths,
   max_pieces: Size,
-  levels: Height,
+  levels: Height = max_height,
 ) -> Frozen<Layout>? {
   proved require halvings(size) <= levels
   claim if result is some(layout) { answers(layout, size, lengths, max_pieces) }
@@ -345,12 +324,8 @@ fn Planner.try_cut(
   room -= blocks * block.stored
   if room <= 0 { return }
 
-  totals = @smallest_within(
-    blocks,
-    lengths.in_blocks(block_size + 2),
-    max_pieces - reach,
-    levels - 1,
-  ) else return
+  totals =
+    @smallest(blocks, lengths.in_blocks(block_size + 2), max_pieces - reach, levels - 1) else return
   room -= totals.stored
   if room <= 0 { return }
 
