@@ -18,6 +18,12 @@ import ./scheme { Scheme, all_long_ranges }
 pub type Planner { best: Map<(Size, Lengths, Size), Frozen<Layout>> = Map() }
   claim every key, layout in @best { suits(layout, key.0, key.1, key.2) }
 
+// The search for one row's layout, and the best that it has found so far. A row is only searched if
+// it has two pieces or more, but too few to go bare.
+type Search { size: Size, lengths: Lengths, max_pieces: Size, levels: Height, best: Layout? = none }
+  claim 2 <= @max_pieces < bare_pieces(@size, @lengths) and halvings(@size) <= @levels
+  claim is_within(@best, @size, @lengths, @max_pieces)
+
 // A way to divide a row. What's left over is shared between the head and the tail.
 data Cut { blocks: Size, block_size: Size, has_runs: Bool } where blocks >= 1
 
@@ -97,6 +103,11 @@ pub fn Planner.fewest_pieces(
 //
 // `levels` is how many more levels there's room for. A row's parts are half its size at most, so
 // that never runs out.
+//
+// The recursion goes from here to `remembered`, `Search.run`, a `try_` function or `halved`, and
+// `try_cut`, and starts again a level lower. That's five calls for each level, so each `decreases`
+// is five times the levels, plus the calls that may still follow on this one. A pair would be
+// plainer, but only a single number limits the stack's depth, as `must not panic` needs.
 fn Planner.smallest(
   edit self,
   size: Size,
@@ -148,144 +159,86 @@ fn Planner.remembered(
     if most_units <= max_pieces {
       Layout.bare(size, in_row)
     } else {
-      @search(size, in_row, max_pieces, levels)
+      Search { size, lengths: in_row, max_pieces, levels }.run(edit self)
     }
   )
   @best[key] = layout
   layout
 }
 
-fn Planner.search(
-  edit self,
-  size: Size,
-  lengths: Lengths,
-  max_pieces: Size,
-  levels: Height,
-) -> Layout {
-  proved require 2 <= max_pieces < bare_pieces(size, lengths) and halvings(size) <= levels
-  claim suits(result, size, lengths, max_pieces)
-  decreases 5 * levels + 2
+fn Search.run(take self, edit planner: Planner) -> Layout {
+  claim suits(result, old @size, old @lengths, old @max_pieces)
+  decreases 5 * @levels + 2
 
-  var best: Layout? = none
-  if lengths.longest < size { @try_windows(size, lengths, max_pieces, levels, edit best) }
-  @try_walks(size, lengths, max_pieces, levels, edit best)
-  if max_pieces >= 3 { @try_runs(size, lengths, max_pieces, levels, edit best) }
+  if @lengths.longest < @size { @try_windows(edit planner) }
+  @try_walks(edit planner)
+  if @max_pieces >= 3 { @try_runs(edit planner) }
 
   // One divider in the middle always works, and its runs alone store size - 2 results.
-  if best is some(found) and found.stored <= size - 2 { return found }
-  halved = @halved(size, lengths, max_pieces, levels)
-  if best is some(found) and found.stored <= halved.stored { found } else { halved }
+  if @best is some(found) and found.stored <= @size - 2 { return found }
+  halved = @halved(edit planner)
+  if @best is some(found) and found.stored <= halved.stored { found } else { halved }
 }
 
-fn Planner.halved(
-  edit self,
-  size: Size,
-  lengths: Lengths,
-  max_pieces: Size,
-  levels: Height,
-) -> Layout {
-  proved require 2 <= max_pieces < bare_pieces(size, lengths) and halvings(size) <= levels
-  claim suits(result, size, lengths, max_pieces)
-  decreases 5 * levels + 1
+fn Search.halved(self, edit planner: Planner) -> Layout {
+  claim suits(result, @size, @lengths, @max_pieces)
+  decreases 5 * @levels + 1
 
-  head = @remembered((size - 2) / 2, lengths, max_pieces, levels - 1)
-  tail = @remembered((size - 1) / 2, lengths, max_pieces, levels - 1)
-  empty = @remembered(0, Lengths.all(), max_pieces, levels - 1)
+  Search { size, lengths, max_pieces, levels, .. } = self
+  head = planner.remembered((size - 2) / 2, lengths, max_pieces, levels - 1)
+  tail = planner.remembered((size - 1) / 2, lengths, max_pieces, levels - 1)
+  empty = planner.remembered(0, Lengths.all(), max_pieces, levels - 1)
   height = height_above(head, empty, tail, empty)
   Layout.divided(Level { lengths, head, block: empty, tail, totals: empty, has_runs: true, height })
 }
 
 // Tries dividers that are just too far apart for any range to reach two. A range then needs no
 // total, so even two pieces are enough.
-fn Planner.try_windows(
-  edit self,
-  size: Size,
-  lengths: Lengths,
-  max_pieces: Size,
-  levels: Height,
-  edit best: Layout?,
-) {
-  proved require 2 <= max_pieces < bare_pieces(size, lengths) and halvings(size) <= levels
-  proved require is_within(best, size, lengths, max_pieces)
-  claim is_within(best, size, lengths, max_pieces)
-  decreases 5 * levels + 1
+fn Search.try_windows(edit self, edit planner: Planner) {
+  decreases 5 * @levels + 1
 
   // The head and the tail are no larger than a block, so that no run is longer than a range.
-  width = lengths.most_units(size) + 1
-  blocks = (size + 2).ceil_div(width) - 2
+  width = @lengths.most_units(@size) + 1
+  blocks = (@size + 2).ceil_div(width) - 2
   if blocks < 1 { return }
   cut = Cut { blocks, block_size: width - 2, has_runs: true }
-  @try_cut(size, lengths, max_pieces, levels, cut, edit best)
+  @try_cut(cut, edit planner)
 }
 
 // Tries the cuts that store only totals, from the widest blocks that the limit allows. Blocks of
 // two have no runs to leave out, so try_runs has those.
-fn Planner.try_walks(
-  edit self,
-  size: Size,
-  lengths: Lengths,
-  max_pieces: Size,
-  levels: Height,
-  edit best: Layout?,
-) {
-  proved require 2 <= max_pieces < bare_pieces(size, lengths) and halvings(size) <= levels
-  proved require is_within(best, size, lengths, max_pieces)
-  claim is_within(best, size, lengths, max_pieces)
-  decreases 5 * levels + 1
+fn Search.try_walks(edit self, edit planner: Planner) {
+  decreases 5 * @levels + 1
 
-  var width = max_pieces / 2 + 1
+  var width = @max_pieces / 2 + 1
   while width >= 3 {
     // The head and the tail are no larger than a block, so that they're no longer to walk.
-    blocks = (size + 2).ceil_div(width) - 2
-    if blocks >= to_beat(size, best) { return }
+    blocks = (@size + 2).ceil_div(width) - 2
+    if blocks >= @to_beat() { return }
 
     // The narrowest blocks of that number leave the most pieces for their totals.
-    width = max(3, (size + 2).ceil_div(blocks + 2))
-    @try_cut(
-      size,
-      lengths,
-      max_pieces,
-      levels,
-      Cut { blocks, block_size: width - 2, has_runs: false },
-      edit best,
-    )
+    width = max(3, (@size + 2).ceil_div(blocks + 2))
+    @try_cut(Cut { blocks, block_size: width - 2, has_runs: false }, edit planner)
     width -= 1
   }
 }
 
 // Tries the cuts that store runs. Even if the totals get only one piece, the best width is near the
 // square root of the size. Close widths store nearly the same, so the steps between them grow.
-fn Planner.try_runs(
-  edit self,
-  size: Size,
-  lengths: Lengths,
-  max_pieces: Size,
-  levels: Height,
-  edit best: Layout?,
-) {
-  proved require 2 <= max_pieces < bare_pieces(size, lengths) and halvings(size) <= levels
-  proved require is_within(best, size, lengths, max_pieces)
-  claim is_within(best, size, lengths, max_pieces)
-  decreases 5 * levels + 1
+fn Search.try_runs(edit self, edit planner: Planner) {
+  decreases 5 * @levels + 1
 
-  widest = min(2 * size.isqrt() + 2, lengths.longest)
+  widest = min(2 * @size.isqrt() + 2, @lengths.longest)
   var width = 2
   while width <= widest {
     // From a width of three, the runs and the totals alone store size - 2 results or more.
-    if width >= 3 and to_beat(size, best) <= size - 2 { return }
+    if width >= 3 and @to_beat() <= @size - 2 { return }
 
     // The head and the tail have runs from one side only, so it may pay to make them larger.
     for spare in 1..=2 {
-      blocks = size / width - spare
+      blocks = @size / width - spare
       if blocks < 1 { continue }
-      @try_cut(
-        size,
-        lengths,
-        max_pieces,
-        levels,
-        Cut { blocks, block_size: width - 2, has_runs: true },
-        edit best,
-      )
+      @try_cut(Cut { blocks, block_size: width - 2, has_runs: true }, edit planner)
     }
 
     width += 1 + width / 8
@@ -293,22 +246,13 @@ fn Planner.try_runs(
 }
 
 // Replaces the best layout if this cut stores less. It gives up as soon as the parts so far store
-// too much, which saves planning the others.
-fn Planner.try_cut(
-  edit self,
-  size: Size,
-  lengths: Lengths,
-  max_pieces: Size,
-  levels: Height,
-  cut: Cut,
-  edit best: Layout?,
-) {
-  proved require 2 <= max_pieces < bare_pieces(size, lengths) and halvings(size) <= levels
-  proved require cut.blocks * (cut.block_size + 2) <= size - 2 and cut.block_size <= size / 2
-  proved require is_within(best, size, lengths, max_pieces)
-  claim is_within(best, size, lengths, max_pieces)
-  decreases 5 * levels
+// too much, which saves planning the others. Without `inline`, planning runs about a tenth more
+// instructions.
+inline fn Search.try_cut(edit self, cut: Cut, edit planner: Planner) {
+  proved require cut.blocks * (cut.block_size + 2) <= @size - 2 and cut.block_size <= @size / 2
+  decreases 5 * @levels
 
+  Search { size, lengths, max_pieces, levels, .. } = self
   Cut { blocks, block_size, has_runs } = cut
   ends = size - 2 - blocks * (block_size + 2)
   (head_size, tail_size) = (ends / 2, ends - ends / 2)
@@ -317,28 +261,32 @@ fn Planner.try_cut(
   // The totals need a piece too, unless no range is long enough to cover a block.
   if reach + (if lengths.longest < block_size + 2 { 0 } else { 1 }) > max_pieces { return }
 
-  var room = to_beat(size, best) - blocks - run_results(has_runs, ends, blocks, block_size)
+  var room = @to_beat() - blocks - run_results(has_runs, ends, blocks, block_size)
   if room <= 0 { return }
 
-  block = @remembered(block_size, lengths, max_pieces, levels - 1)
+  block = planner.remembered(block_size, lengths, max_pieces, levels - 1)
   room -= blocks * block.stored
   if room <= 0 { return }
 
-  totals =
-    @smallest(blocks, lengths.in_blocks(block_size + 2), max_pieces - reach, levels - 1) else return
+  totals = planner.smallest(
+    blocks,
+    lengths.in_blocks(block_size + 2),
+    max_pieces - reach,
+    levels - 1,
+  ) else return
   room -= totals.stored
   if room <= 0 { return }
 
-  head = @remembered(head_size, lengths, max_pieces, levels - 1)
-  tail = @remembered(tail_size, lengths, max_pieces, levels - 1)
+  head = planner.remembered(head_size, lengths, max_pieces, levels - 1)
+  tail = planner.remembered(tail_size, lengths, max_pieces, levels - 1)
   if head.stored + tail.stored >= room { return }
   height = height_above(head, block, tail, totals)
-  best = Layout.divided(Level { lengths, head, block, tail, totals, has_runs, height })
+  @best = Layout.divided(Level { lengths, head, block, tail, totals, has_runs, height })
 }
 
 // Until a cut is found, the one to beat is halving. That stores less than a result for each unit on
 // each level.
-fn to_beat(size: Size, best: Layout?) -> Int { best?.stored else (size * max_height) }
+fn Search.to_beat(self) -> Int { @best?.stored else (@size * max_height) }
 
 // These two restate `Lengths.most_units` and `Layout.serves`. If a `proved require` called ordinary
 // code, an importer's `must not panic` couldn't rely on it, and test/any_item.sh would fail.
