@@ -64,7 +64,11 @@ fn Store.fill_step(edit self, catalog: Catalog, divider: Size) {
     prove start / step == divider
     left = Leg.of_run(start, point, leftward, size)
     right = Leg.of_run(point, start + shortest, rightward, size)
+
+    // Following the two legs to their result keeps the search short.
+    prove if is_ready { @has(left) and @has(right.on_first_lap(size)) }
     @add(left.slot, right.slot)
+    prove if is_ready { @has_latest(Span { start, end: start + shortest }) }
     longer = catalog.longest_from(start) - shortest
 
     // Skipping an empty run saves a rolling window nearly a tenth of its instructions.

@@ -47,6 +47,7 @@ fn Store.fill_level(edit self, level: Level, place: Place) {
   @fill_totals(level, place)
   @fill_layout(level.head, place.head(level))
   @fill_blocks(level, place)
+  proof if is_ready { @has_tail_units(level, row) }
   @fill_layout(level.tail, place.tail(level))
   prove if is_ready { @has_results(level.tail, row.tail(level)) }
   if level.blocks() > 0 { @fill_layout(level.totals, place.totals(level)) }
@@ -98,6 +99,9 @@ fn Store.fill_totals(edit self, level: Level, place: Place) {
     invariant @extends(old self)
     invariant if is_ready { @has_units(row.totals(level), block) }
 
+    // Taking the multiplication on its own keeps the search short.
+    prove row.totals(level).span(block, block + 1)
+      == row.span(level.point(block), level.point(block + 1))
     @fill_total(level, place, block)
   }
 }
