@@ -6,6 +6,14 @@
 //
 // Each divider's results are kept together: its leftward run, its rightward run, and then the
 // ranges that start in the step before it, by start and then by end.
+//
+// `Layout.every_range` and the seam of that name also make each range one piece, and a catalog
+// replaces neither:
+// - It has no step if the shortest is a single item, as it is when no lengths are given. The layout
+//   then has the ranges that don't wrap, and the seam has those that do.
+// - It's only for the items, while the layout also serves a row of totals that has one piece to
+//   spare.
+// - It brackets a range differently, so where it stores no less, a plan keeps its scheme.
 
 must not panic
 

@@ -6,6 +6,8 @@
 
 pub module
 
+// strategy.stet has a map of the types and modules that are behind this one.
+
 import ./choice { cheapest_strategy }
 import ./lengths as range_lengths
 import ./operation { Operation }
@@ -177,7 +179,7 @@ pub fn Ranges.summary(self, start: Int, end: Int) -> T fails BadRange {
   claim if fails { Operation.apply never called }
 
   // allow(slow-guard): importers would have to prove a `proved require` again, as store.stet says.
-  summary = @store.join(@legs(start, end))
+  summary = @store.summary_of(@legs(start, end))
   proof @store.operation.groups_fold(summary, @store.positions(), start, end)
   summary
 }
@@ -244,10 +246,11 @@ pub data BadRange {
   start: Int,
   end: Int,
   size: Size,           // This is the number of items.
-  missed: Int? = none,  // This is the length that `missed_length` returns.
+  missed: Int? = none,  // Set this to make a BadRange, but read it by `missed_length()`.
 } where missed is none or 0 <= start < end
 
-// The plan's shortest if the range is too short, or its longest if the range is too long.
+// The plan's shortest if the range is too short, or its longest if the range is too long. It's
+// none for any other fault.
 pub fn BadRange.missed_length(self) -> Int? { @missed }
 
 BadRange is Shown {
@@ -315,14 +318,14 @@ fn Plan.check_range(self, start: Int, end: Int) fails BadRange {
 // The claims are written in these terms, and yours can use the public ones too.
 
 // No calls are allowed, and there's a range to ask about, but the ranges of two items up to the
-// longest are more than an Int can count.
+// longest are more than an Int can count. Use this to say when planning fails.
 pub spec fn cannot_plan(size: Size, limit: Limit, lengths: Lengths, is_cycle: Bool) -> Bool {
   limit == :calls(0)
     and lengths.shortest <= min(lengths.longest, size)
     and all_long_ranges(size, lengths.longest, is_cycle) > Int.max_value()
 }
 
-// The same, with no cycle.
+// This is just `cannot_plan` with no cycle, so use that. It stays for the programs that name it.
 pub spec fn has_too_many_results(size: Size, limit: Limit, lengths: Lengths) -> Bool {
   claim if lengths == Lengths.all() { result == (limit == :calls(0) and size > 1 << 32) }
 
@@ -353,7 +356,8 @@ pub spec fn Ranges.summarizes(self, value: T, start: Int, end: Int) -> Bool {
     and if operation.is_associative() { identical(operation.fold(items, start, end), some(value)) }
 }
 
-// The value is what combining the pieces from left to right gives.
+// The value is what combining the pieces from left to right gives. Use this to claim how a summary
+// follows from its pieces, and `summarizes` to claim how it follows from the items.
 pub spec fn Ranges.joins(self, value: T, pieces: [Piece<T>]) -> Bool {
   pieces.size > 0
     and identical(@store.operation.fold(summaries(pieces), 0, pieces.size), some(value))

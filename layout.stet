@@ -97,7 +97,8 @@ pub fn Layout.bare(size: Size, lengths: Lengths) -> Layout {
 }
 
 // Stores the ranges below the shortest too, since the longer ones are made from them. Returns none
-// if there are more ranges than an Int can count.
+// if there are more ranges than an Int can count. catalog.stet says why a catalog can't take its
+// place.
 pub fn Layout.every_range(size: Size, lengths: Lengths) -> Layout? {
   require lengths.longest >= 1
 

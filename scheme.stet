@@ -1,7 +1,8 @@
-// Adds to a layout what a cycle needs for the ranges that wrap, and finds those ranges' pieces.
+// The strategy that suits any sequence, cycle or not: a layout for its items, and a seam.
 //
-// The seam is the point where the last item meets the first. A range that doesn't cross it is
-// answered by the layout alone, just as if there were no cycle.
+// The seam is the point where the last item meets the first, and it's open unless they're a cycle.
+// The layout alone answers a range that doesn't cross it. This module counts what's stored for the
+// ranges that do, and finds their pieces.
 
 must not panic
 
@@ -38,7 +39,7 @@ pub fn Scheme.bare(size: Size, lengths: Lengths, is_cycle: Bool) -> Scheme {
 }
 
 // A cycle whose every range is one piece. Returns none if that's more results than an Int can
-// count.
+// count. catalog.stet says why a catalog can't take its place.
 pub fn Scheme.every_range(size: Size, lengths: Lengths) -> Scheme? {
   require 1 <= lengths.longest <= size
 

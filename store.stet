@@ -75,7 +75,7 @@ pub fn Store.new(
 pub fn Store.items(self) -> [T] { @values[..@item_count] }
 
 // Combines the legs' values from left to right.
-pub fn Store.join(self, legs: [Leg]) -> T {
+pub fn Store.summary_of(self, legs: [Leg]) -> T {
   require legs.size > 0 and every leg in legs { 0 <= leg.slot < @values.size }
   spec start = legs[0].start
   spec end = legs[legs.size - 1].end

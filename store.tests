@@ -19,7 +19,7 @@ test "any layout stores what it said it would, and answers every range" (sketch:
 
     for end in 1..=layout.size {
       for start in 0..end {
-        expect store.join(route(layout, start, end)) == numbers(start, end)
+        expect store.summary_of(route(layout, start, end)) == numbers(start, end)
       }
     }
   }
@@ -42,7 +42,7 @@ test "any layout for some lengths answers every range of those, within its piece
       for end in length..=layout.size {
         legs = route(layout, end - length, end)
         expect legs.size <= layout.max_pieces
-        expect store.join(legs) == numbers(end - length, end)
+        expect store.summary_of(legs) == numbers(end - length, end)
       }
     }
   }
@@ -58,7 +58,7 @@ test "any cycle stores what it said it would, and answers every range" (
 
     for start in 0..size {
       for end in start + 1..=start + scheme.lengths.longest {
-        expect store.join(cycle_route(scheme, start, end))
+        expect store.summary_of(cycle_route(scheme, start, end))
           == numbers(start, end).map(at => at % size)
       }
     }
@@ -76,7 +76,8 @@ test "any catalog stores what it said it would, and has each allowed range in it
 
       for start in 0..catalog.starts() {
         for end in start + shortest..=start + catalog.longest_from(start) {
-          expect store.join([catalog.leg(start, end)]) == numbers(start, end).map(at => at % size)
+          expect store.summary_of([catalog.leg(start, end)])
+            == numbers(start, end).map(at => at % size)
         }
       }
     }
@@ -92,7 +93,7 @@ test "any pivot stores what it said it would, and answers each allowed range" {
 
     for start in 0..=size - shortest {
       for end in start + shortest..=size {
-        expect store.join(pivot.route(start, end)) == numbers(start, end)
+        expect store.summary_of(pivot.route(start, end)) == numbers(start, end)
       }
     }
   }

@@ -1,4 +1,18 @@
 // The ways that a plan can answer its ranges, and what each of them costs.
+//
+// This is how the package's types nest, from the outside in:
+// - A Plan (fewcalls.stet) is what a user sees. It has one strategy, which choice.stet picks.
+// - A Strategy is a scheme, a catalog or a pivot. A scheme suits any lengths. The other two need a
+//   shortest length, and are only taken where they're cheaper.
+// - A Scheme has a layout for the items, and a seam, which says what a cycle adds to that.
+// - A Layout is for a row of units, and planner.stet searches for it. It stores nothing, or every
+//   range, or else a level divides it.
+// - A Level has dividers and four smaller layouts: for its head, each block, its tail, and the row
+//   of the blocks' totals.
+//
+// Those only count the results, and give each one a slot. A Ranges has a plan and a Store, which
+// holds the value for each slot. A query's route is a list of legs, each a range and its slot, and
+// a user sees a leg with its value as a Piece.
 
 must not panic
 
