@@ -175,7 +175,7 @@ The package always does return an answer or a failure, unless your function pani
 - A query's memory is only measured.
 - Nothing checks that your function is associative. For the proofs, that includes its panics: if one way to group three values overflows, so does the other.
 
-`stet add` can take most of a minute, since it proves the planner's and the routes' guards again. It then reports 17 unproved guards. Those are in the generic code, and never_panics.stet proves for those few types that they can't fail. For your own type they're checked at run time, so that your release has nothing to prove. To have them proved too, write `must not panic` at the top of your main file. That covers your function as well.
+`stet add` can take most of a minute, since it proves the planner's and the routes' guards again. It then reports 15 unproved guards. Those are in the generic code, and never_panics.stet proves for those few types that they can't fail. For your own type they're checked at run time, so that your release has nothing to prove. To have them proved too, write `must not panic` at the top of your main file. That covers your function as well.
 
 If your function itself queries a `Ranges` of the same type of item, the prover sees a recursion that may never end. The program still runs and releases, but not with `must not panic`, or with a proof that relies on the package's claims.
 

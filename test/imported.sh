@@ -14,7 +14,7 @@ stet add "$package" me/fewcalls > added 2>&1 || { cat added; exit 1; }
 cat added
 
 # Users are told of the guards in the generic code, which the README explains, and of no others.
-grep -q "has 17 unproved guards" added
+grep -q "has 15 unproved guards" added
 
 readme_example() {
   awk -v wanted="$1" '/^```$/ { on = 0 } on; /^```stet$/ { on = ++seen == wanted }' \
