@@ -43,11 +43,16 @@ fn Store.fill_level(edit self, level: Level, place: Place) {
   claim Operation.apply.calls.size == level.calls_to_build()
   claim if is_ready { @has_level(level, row) }
 
+  // Without the three steps about the tail, its proof takes a long search.
+  proof if is_ready { @has_tail_units(level, row) }
   if level.has_runs { @fill_runs(level, place) }
   @fill_totals(level, place)
   @fill_layout(level.head, place.head(level))
   @fill_blocks(level, place)
-  proof if is_ready { @has_tail_units(level, row) }
+  prove if is_ready {
+    @is_ready(row.tail(level), level.tail.size, row.tail(level).results)
+  }
+
   @fill_layout(level.tail, place.tail(level))
   prove if is_ready { @has_results(level.tail, row.tail(level)) }
   if level.blocks() > 0 { @fill_layout(level.totals, place.totals(level)) }

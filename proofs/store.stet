@@ -216,7 +216,7 @@ proof fn Store.units_join(self, row: Row, size: Int, start: Int, end: Int) {
   if end > start + 1 { @units_join(row, size, start, end - 1) }
 }
 
-// A level's tail is the last of its units. Without this, finding them takes a long search.
+// A level's tail is the last of its units.
 proof fn Store.has_tail_units(self, level: Level, row: Row) {
   require @has_units(row, level.size())
   claim @has_units(row.tail(level), level.tail.size)
