@@ -1,4 +1,4 @@
-import ./samples { append, numbers, singletons }
+import ./samples { append, items_at, numbers, singletons }
 
 // A summary that counts the calls that went into it.
 data Counted { items: List<Int>, calls: Int }
@@ -20,11 +20,6 @@ fn counted(
     lengths,
     is_cycle,
   )
-}
-
-// The items at the positions start..end, where this many are followed by the first again.
-fn items_at(start: Int, end: Int, size: Size) -> List<Int> {
-  numbers(start, end).map(position => position % size)
 }
 
 // Checks a range's summary and its pieces, and returns the calls that its query made.

@@ -1,4 +1,4 @@
-import ./samples { Sketch, bare, divided, every_range }
+import ./samples { RouteChecker, Sketch, bare, divided, every_range }
 
 fn spans(layout: Layout, start: Int, end: Int) -> List<(Int, Int)> {
   route(layout, start, end).map(leg => (leg.start, leg.end))
@@ -20,25 +20,16 @@ test "without runs, a range walks to its dividers" {
 
 test "the legs cover each range in order, and a slot always means the same range" (sketch: Sketch) {
   for layout in sketch.layouts() {
-    var meanings = Map<Int, (Int, Int)>()
+    var checker = RouteChecker { size: layout.size, stored: layout.stored }
     for end in 0..=layout.size {
       for start in 0..=end {
         legs = route(layout, start, end)
         expect legs.size <= layout.max_pieces
-
-        var at = start
-        for leg in legs {
-          expect leg.start == at and leg.end > at
-          expect 0 <= leg.slot < layout.size + layout.stored
-          expect meanings.get_or_insert(leg.slot, (leg.start, leg.end)) == (leg.start, leg.end)
-          at = leg.end
-        }
-
-        expect at == end
+        checker.check(legs, start, end)
       }
     }
 
     // Nothing is stored that no range uses.
-    expect meanings.size == layout.size + layout.stored
+    expect checker.meanings.size == layout.size + layout.stored
   }
 }

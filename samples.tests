@@ -1,4 +1,4 @@
-// Layouts for the other tests.
+// Layouts, items and checks that the other tests share.
 
 import ./layout { Layout, Level, height_above }
 import ./lengths { Lengths }
@@ -89,6 +89,24 @@ pub fn cycle_route(scheme: Scheme, start: Int, end: Int) -> List<Leg> {
   }
 }
 
+// Checks the routes of one sequence of this many items, and remembers what each slot stood for.
+pub data RouteChecker { size: Size, stored: Int, meanings: Map<Int, (Int, Int)> = Map() }
+
+// The legs cover the range in order, and each slot means the items that it did before, on either
+// lap.
+pub fn RouteChecker.check(edit self, legs: [Leg], start: Int, end: Int) {
+  var at = start
+  for leg in legs {
+    expect leg.start == at and leg.end > at
+    expect 0 <= leg.slot < @size + @stored
+    meaning = (leg.start % @size, leg.end - leg.start)
+    expect @meanings.get_or_insert(leg.slot, meaning) == meaning
+    at = leg.end
+  }
+
+  expect at == end
+}
+
 // Joining lists shows any item that's lost, repeated or out of order.
 pub fn append(left: List<Int>, right: List<Int>) -> List<Int> { left + right }
 
@@ -97,3 +115,8 @@ pub fn singletons(size: Size) -> List<List<Int>> {
 }
 
 pub fn numbers(start: Int, end: Int) -> List<Int> { List.filled_by(end - start, i => start + i) }
+
+// The items at the positions start..end, where this many are followed by the first again.
+pub fn items_at(start: Int, end: Int, size: Size) -> List<Int> {
+  numbers(start, end).map(position => position % size)
+}

@@ -1,4 +1,4 @@
-import ./samples { Sketch, bare, cycle_route, cycles }
+import ./samples { RouteChecker, Sketch, bare, cycle_route, cycles }
 
 fn spans(scheme: Scheme, start: Int, end: Int) -> List<(Int, Int)> {
   scheme.route_across(start, end).map(leg => (leg.start, leg.end))
@@ -25,26 +25,18 @@ test "the legs cover each range of a cycle in order, and a slot always means the
 ) {
   for scheme in cycles(sketch.layouts().last() else panic("there's a layout"), longest) {
     size = scheme.size()
-    var meanings = Map<Int, (Int, Int)>()
+    var checker = RouteChecker { size, stored: scheme.stored() }
     for start in 0..size {
       for end in start + 1..=start + scheme.lengths.longest {
         legs = cycle_route(scheme, start, end)
         expect legs.size <= scheme.max_pieces()
-
-        var at = start
-        for leg in legs {
-          expect leg.start == at and leg.end > at
-          expect 0 <= leg.slot < size + scheme.stored()
-          meaning = (leg.start % size, leg.end - leg.start)
-          expect meanings.get_or_insert(leg.slot, meaning) == meaning
-          at = leg.end
-        }
-
-        expect at == end
+        checker.check(legs, start, end)
       }
     }
 
     // The seam stores nothing that no range uses.
-    for slot in size + scheme.layout.stored..size + scheme.stored() { expect meanings.has(slot) }
+    for slot in size + scheme.layout.stored..size + scheme.stored() {
+      expect checker.meanings.has(slot)
+    }
   }
 }

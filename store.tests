@@ -1,7 +1,7 @@
 import ./lengths { Lengths }
 import ./scheme { Scheme }
 import ./route { route }
-import ./samples { Sketch, append, cycle_route, cycles, narrowed, numbers, singletons }
+import ./samples { Sketch, append, cycle_route, cycles, items_at, narrowed, numbers, singletons }
 
 fn no_cycle(layout: Layout) -> Strategy {
   lengths = layout.lengths.within(layout.size)
@@ -58,8 +58,7 @@ test "any cycle stores what it said it would, and answers every range" (
 
     for start in 0..size {
       for end in start + 1..=start + scheme.lengths.longest {
-        expect store.summary_of(cycle_route(scheme, start, end))
-          == numbers(start, end).map(at => at % size)
+        expect store.summary_of(cycle_route(scheme, start, end)) == items_at(start, end, size)
       }
     }
   }
@@ -76,8 +75,7 @@ test "any catalog stores what it said it would, and has each allowed range in it
 
       for start in 0..catalog.starts() {
         for end in start + shortest..=start + catalog.longest_from(start) {
-          expect store.summary_of([catalog.leg(start, end)])
-            == numbers(start, end).map(at => at % size)
+          expect store.summary_of([catalog.leg(start, end)]) == items_at(start, end, size)
         }
       }
     }
