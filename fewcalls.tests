@@ -7,21 +7,6 @@ fn append_counted(left: Counted, right: Counted) -> Counted {
   Counted { items: left.items + right.items, calls: left.calls + right.calls + 1 }
 }
 
-fn counted(
-  size: Size,
-  limit: Limit,
-  lengths: Lengths = Lengths.all(),
-  is_cycle: Bool = false,
-) -> Ranges<Counted> {
-  Ranges.new(
-    singletons(size).map(items => Counted { items, calls: 0 }),
-    append_counted,
-    limit,
-    lengths,
-    is_cycle,
-  )
-}
-
 // Checks a range's summary and its pieces, and returns the calls that its query made.
 fn check_range(ranges: Ranges<Counted>, start: Int, end: Int) -> Int {
   size = ranges.plan.size()
@@ -37,37 +22,17 @@ fn check_range(ranges: Ranges<Counted>, start: Int, end: Int) -> Int {
   calls
 }
 
-fn check_every_range(ranges: Ranges<Counted>) {
-  size = ranges.plan.size()
-  expect ranges.store.values.size == size + ranges.plan.stored()
-  for end in 1..=size {
-    for start in 0..end {
-      expect check_range(ranges, start, end) <= ranges.plan.max_calls()
-    }
-  }
-}
-
 test "every range of a short sequence is right, under every limit on calls" {
   size = each(0..=20)
-  for calls in 0..=size {
-    ranges = counted(size, :calls(calls))
-    expect ranges.plan.max_calls() <= calls
-    check_every_range(ranges)
-  }
+  for calls in 0..=size { check_ranges(size, :calls(calls)) }
 }
 
 test "every range is right where levels are nested" {
-  calls = each(1, 2, 3, 4, 6, 9, 15)
-  ranges = counted(101, :calls(calls))
-  expect ranges.plan.max_calls() <= calls
-  check_every_range(ranges)
+  check_ranges(101, :calls(each(1, 2, 3, 4, 6, 9, 15)))
 }
 
 test "every range is right under a limit on stored results" {
-  (size, stored) = (each(0, 1, 2, 9, 40), each(0, 1, 5, 30, 100, 1000))
-  ranges = counted(size, :stored(stored))
-  expect ranges.store.values.size - size <= stored
-  check_every_range(ranges)
+  check_ranges(each(0, 1, 2, 9, 40), :stored(each(0, 1, 5, 30, 100, 1000)))
 }
 
 test "a limit on stored results gets the fewest calls that any limit on calls would fit in it" {
@@ -96,28 +61,22 @@ test "joining with a separator works, though it has no identity" {
 }
 
 // This is as far from associative as a function can be, since its result shows every call.
-fn bracket(left: Text, right: Text) -> Text { "({left} {right})" }
+fn bracket(left: Text, right: Text) -> Text { "({left},{right})" }
 
-test "a function that isn't associative still gets each item once, and in order" {
-  names = numbers(0, 45).map(number => "{number}")
-  ranges = Ranges.new(names, bracket, :calls(each(0, 1, 2, 3, 5, 8, 44)))
-  for end in 1..=names.size {
-    for start in 0..end {
-      summary = ranges.summary(start, end)
-      expect summary.replace("(", "").replace(")", "") == names[start..end].join(" ")
-    }
-  }
-}
+fn numerals(size: Size) -> List<Text> { numbers(0, size).map(number => "{number}") }
 
-test "a summary is the listed pieces, combined from left to right" {
-  names = numbers(0, 45).map(number => "{number}")
-  ranges = Ranges.new(names, bracket, :calls(each(0, 1, 2, 3, 5, 8, 44)))
-  for end in 1..=names.size {
-    for start in 0..end {
+test "a function that isn't associative gets the listed pieces, and each item once and in order" {
+  (size, is_cycle) = each((45, false), (30, true))
+  calls = each(0, 1, 2, 3, 5, 8, 17, 29, 44)
+  ranges = Ranges.new(numerals(size), bracket, :calls(calls), is_cycle: is_cycle)
+  for start in 0..size {
+    for end in start + 1..=if is_cycle { start + size } else { size } {
       pieces = ranges.pieces(start, end)
       var expected = copy pieces[0].summary
       for piece in pieces[1..] { expected = bracket(expected, piece.summary) }
       expect ranges.summary(start, end) == expected
+      expect expected.replace("(", "").replace(")", "")
+        == items_at(start, end, size).map(item => "{item}").join(",")
     }
   }
 }
@@ -176,10 +135,16 @@ fn build_and_query(
 }
 
 test "the function is called just as often as the plan and the pieces say" {
-  size = each(1, 2, 7, 24)
-  limit: Limit = each(:calls(0), :calls(1), :calls(2), :calls(6), :stored(0), :stored(9))
-  for end in 1..=size {
-    for start in 0..end { _ = build_and_query(size, limit, start, end) }
+  (size, is_cycle) = (each(1, 2, 7, 12, 24), each(false, true))
+  limit: Limit =
+    each(:calls(0), :calls(1), :calls(2), :calls(6), :calls(15), :stored(0), :stored(9))
+  for start in 0..size {
+    for end in start + 1..=if is_cycle { start + size } else { size } {
+      _ = build_and_query(size, limit, start, end, is_cycle)
+    }
+
+    // The rest of the items are asked for again, with their number as the shortest length.
+    _ = build_and_query(size, limit, start, size, is_cycle, Lengths.new(shortest: size - start))
   }
 }
 
@@ -259,8 +224,17 @@ test "a range of the wrong length gives the number of items, and the length that
   expect BadRange { start: 8, end: 12, size: 10 }.missed_length() is none
 }
 
-fn check_lengths(size: Size, limit: Limit, shortest: Int, longest: Int, is_cycle: Bool = false) {
-  ranges = counted(size, limit, Lengths.new(shortest, longest), is_cycle)
+// Builds a sequence and asks for every range. Those of the planned lengths have to be right, the
+// others have to be refused, and the plan has to keep to its limit and to the bounds on storage.
+fn check_ranges(
+  size: Size,
+  limit: Limit,
+  lengths: Lengths = Lengths.all(),
+  is_cycle: Bool = false,
+) {
+  (shortest, longest) = (lengths.shortest, lengths.longest)
+  items = singletons(size).map(item => Counted { items: item, calls: 0 })
+  ranges = Ranges.new(items, append_counted, limit, lengths, is_cycle)
   plan = ranges.plan
   expect ranges.store.values.size == size + plan.stored()
   expect (plan.shortest(), plan.longest()) == (shortest, min(longest, size))
@@ -299,13 +273,13 @@ test "a short sequence answers just the lengths that were planned for, whichever
   size = each(0, 1, 2, 5, 12)
   limit: Limit = each(:calls(0), :calls(1), :calls(2), :calls(4), :stored(0), :stored(6))
   for longest in 1..=size + 2 {
-    for shortest in 1..=longest { check_lengths(size, limit, shortest, longest) }
+    for shortest in 1..=longest { check_ranges(size, limit, Lengths.new(shortest, longest)) }
   }
 }
 
 test "the planned lengths are answered where levels are nested" {
   (shortest, longest) = each((1, 9), (7, 30), (16, 16), (40, 200), (51, 70), (90, 200))
-  check_lengths(101, :calls(each(0, 1, 2, 3, 6)), shortest, longest)
+  check_ranges(101, :calls(each(0, 1, 2, 3, 6)), Lengths.new(shortest, longest))
 }
 
 test "a longest that the limit can walk stores nothing" {
@@ -369,7 +343,7 @@ test "no items with a longest plan and build" {
 
 // Checks how the plans for some lengths compare under each of these limits on calls, and under the
 // limits on storage that they just fit in and just don't.
-fn check_costs(size: Size, lengths: Lengths, limits: Size, is_cycle: Bool = false) {
+fn check_costs(size: Size, lengths: Lengths, limits: Size, is_cycle: Bool) {
   plans = List.filled_by(limits, calls => Plan.new(size, :calls(calls), lengths, is_cycle))
   expect plans.map(plan => plan.stored()).reversed().is_sorted()
   for calls, plan in plans {
@@ -385,22 +359,29 @@ fn check_costs(size: Size, lengths: Lengths, limits: Size, is_cycle: Bool = fals
 }
 
 test "lengths never cost more, more calls never store more, and storage gets the fewest calls" {
-  size = each(3, 11, 17, 40)
+  (size, is_cycle) = (each(3, 11, 17, 40), each(false, true))
   for longest in 1..=size {
     for shortest in Set.of([1, (longest + 1) / 2, longest]) {
-      check_costs(size, Lengths.new(shortest, longest), min(longest + 1, 12))
+      check_costs(size, Lengths.new(shortest, longest), min(longest + 1, 20), is_cycle)
     }
   }
 }
 
 type Extra = Int where 0 <= it <= 3000
 
-test "the costs compare in the same ways for a long sequence" (
+test "the costs compare in the same ways for a long sequence, with a low shortest or a high one" (
+  more: Extra,
   below: Extra,
   above: Extra,
-  more: Extra,
+  spread: u8,
 ) {
-  check_costs(200 + more, Lengths.new(1 + below / 10, 1 + below / 10 + above), 5)
+  size = 200 + more
+  low = 1 + below / 10
+  high = size - below % (size * 2 / 3)  // This is from about a third of the items to all of them.
+  for is_cycle in [false, true] {
+    check_costs(size, Lengths.new(low, low + above), 5, is_cycle)
+    check_costs(size, Lengths.new(high, high + spread), 4, is_cycle)
+  }
 }
 
 test "a cycle answers ranges that wrap, and those that don't" {
@@ -470,7 +451,7 @@ test "a short cycle answers just the lengths that were planned for, wherever the
   limit: Limit = each(:calls(0), :calls(1), :calls(2), :calls(7), :stored(0), :stored(12))
   for longest in 1..=size + 2 {
     for shortest in 1..=longest {
-      check_lengths(size, limit, shortest, longest, is_cycle: true)
+      check_ranges(size, limit, Lengths.new(shortest, longest), is_cycle: true)
     }
   }
 }
@@ -478,43 +459,7 @@ test "a short cycle answers just the lengths that were planned for, wherever the
 test "a cycle is answered where levels are nested" {
   (shortest, longest) = each((1, 61), (7, 30), (61, 61))
   limit: Limit = each(:calls(0), :calls(1), :calls(3), :calls(14), :calls(25), :stored(30))
-  check_lengths(61, limit, shortest, longest, is_cycle: true)
-}
-
-test "a function that isn't associative gets a wrapping range's pieces and items in order" {
-  names = numbers(0, 30).map(number => "{number}")
-  ranges = Ranges.new(names, bracket, :calls(each(0, 1, 3, 17, 29)), is_cycle: true)
-  for start in 1..30 {
-    for end in 31..=start + 30 {
-      pieces = ranges.pieces(start, end)
-      var expected = copy pieces[0].summary
-      for piece in pieces[1..] { expected = bracket(expected, piece.summary) }
-      expect ranges.summary(start, end) == expected
-      expect expected.replace("(", "").replace(")", "")
-        == (names[start..] + names[..end - 30]).join(" ")
-    }
-  }
-}
-
-test "in a cycle too, the function is called just as often as the plan and the pieces say" {
-  size = each(1, 2, 7, 24)
-  limit: Limit = each(:calls(0), :calls(1), :calls(2), :calls(15), :stored(0), :stored(9))
-  for start in 0..size {
-    for end in size..=start + size { _ = build_and_query(size, limit, start, end, is_cycle: true) }
-  }
-}
-
-test "a cycle's costs compare in the same ways" {
-  size = each(3, 11, 17, 40)
-  for longest in 1..=size {
-    for shortest in Set.of([1, (longest + 1) / 2, longest]) {
-      check_costs(size, Lengths.new(shortest, longest), min(longest + 1, 20), is_cycle: true)
-    }
-  }
-}
-
-test "a long cycle's costs compare in the same ways" (below: Extra, above: Extra, more: Extra) {
-  check_costs(200 + more, Lengths.new(1 + below / 10, 1 + below / 10 + above), 5, is_cycle: true)
+  check_ranges(61, limit, Lengths.new(shortest, longest), is_cycle: true)
 }
 
 test "a cycle with a call to spare stores no more than log2(size) results for each item" {
@@ -619,25 +564,6 @@ test "shorter sequences store two results for each start too" {
   expect ranges.summary(0, 10) == "abcdefghij"
 }
 
-test "with a shortest too, the function is called just as often as the plan and the pieces say" {
-  (size, is_cycle) = (each(2, 7, 12), each(false, true))
-  limit: Limit = each(:calls(0), :calls(1), :stored(9))
-  for shortest in 2..=size {
-    _ = build_and_query(size, limit, size - shortest, size, is_cycle, Lengths.new(shortest))
-  }
-}
-
-test "the costs compare in the same ways when the shortest is about half the items, or more" (
-  more: Extra,
-  below: Extra,
-  spread: u8,
-  is_cycle: Bool,
-) {
-  size = 200 + more
-  shortest = size - below % (size * 2 / 3)
-  check_costs(size, Lengths.new(shortest, shortest + spread), 4, is_cycle)
-}
-
 // The ceiling on calls, and the most that any query takes.
 fn ceiling_and_costliest(plan: Plan) -> (Int, Int) {
   sums = plan.build(numbers(0, plan.size()), add)
@@ -694,17 +620,17 @@ test "room for a ceiling of no calls comes before two results for each start" {
   expect listed(roomy, 2, 10) == ["2..10 cdefghij"]
 }
 
-fn pair(left: Text, right: Text) -> Text { "({left},{right})" }
-
 test "a plan's bracketing doesn't change" {
-  digits = numbers(0, 10).map(number => "{number}")
+  digits = numerals(10)
   long = Lengths.new(shortest: 7)
-  expect Ranges.new(digits, pair, :calls(1), long).summary(2, 10) == "((2,(((3,4),5),6)),((7,8),9))"
-  expect Ranges.new(digits, pair, :calls(0), long).summary(2, 10) == "(((2,(3,(4,5))),((6,7),8)),9)"
+  expect Ranges.new(digits, bracket, :calls(1), long).summary(2, 10)
+    == "((2,(((3,4),5),6)),((7,8),9))"
+  expect Ranges.new(digits, bracket, :calls(0), long).summary(2, 10)
+    == "(((2,(3,(4,5))),((6,7),8)),9)"
 
-  six = copy digits[..6]
-  expect Ranges.new(six, pair, :calls(1), is_cycle: true).summary(4, 9) == "((4,5),((0,1),2))"
-  expect Ranges.new(six, pair, :calls(0), is_cycle: true).summary(4, 9) == "(((4,(5,0)),1),2)"
+  six = numerals(6)
+  expect Ranges.new(six, bracket, :calls(1), is_cycle: true).summary(4, 9) == "((4,5),((0,1),2))"
+  expect Ranges.new(six, bracket, :calls(0), is_cycle: true).summary(4, 9) == "(((4,(5,0)),1),2)"
 }
 
 test "with no calls, each whole lap of a cycle is one piece" {
