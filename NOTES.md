@@ -18,5 +18,4 @@ None.
 ## Other rules
 - A sequence may be empty. It then has no range to ask about.
 - The summary of a range of one piece is a copy of that piece.
-- A build that needs more memory than there is ends the program, so look at `plan.stored()` first.
 - A plan whose shortest is above the number of items reports that shortest as it was given, and a ceiling of no calls.
