@@ -165,8 +165,11 @@ fn Store.add_fold(edit self, first: Int, last: Int) {
 
 // Adds this many results that end at one of a row's points, each a unit longer than the last.
 //
-// A run grows from the unit next to its point, or from the latest result if that has `begun` it
-// with more units. To let a run of items go on to a cycle's second lap, give their number as `lap`.
+// A run usually grows from the unit next to its point. If `begun` is more than 1, it grows from the
+// latest result instead, which has to be that many units up to the point.
+//
+// For a run of items that may reach a cycle's second lap, `lap` is the number of items. It's a
+// parameter so that every other run leaves it out, and its loop has no test for the seam.
 fn Store.add_leftward_run(
   edit self,
   place: Place,
