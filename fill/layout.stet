@@ -101,6 +101,8 @@ fn Store.fill_totals(edit self, level: Level, place: Place) {
 
   for block in 0..level.blocks() {
     invariant Operation.apply.calls.size == block * level.calls_per_total()
+
+    // The totals so far are the first units of their own row, and nothing before them has changed.
     invariant @extends(old self)
     invariant if is_ready { @has_units(row.totals(level), block) }
 
