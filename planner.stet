@@ -130,6 +130,7 @@ fn Planner.smallest(
   }
 
   claim (result is none) == is_impossible(size, lengths, max_pieces, is_cycle: false)
+  claim terminates
   decreases 5 * levels + 4
 
   if lengths.most_units(size) <= max_pieces or max_pieces >= 2 {
